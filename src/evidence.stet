@@ -80,16 +80,20 @@ pub spec fn Trio.is_counted_by(self, evidence: Evidence, markers: [Marker]) -> B
     and evidence.against_self.count == markers.count(m => @has_pair(m) and not @fits_self(m))
     and evidence.against_cross.out_of == markers.count(m => @has_all(m))
     and evidence.against_cross.count == markers.count(m => @has_all(m) and not @fits_cross(m))
+    and evidence.cross_only.out_of
+      == markers.count(m => @has_all(m) and differs(@father, @mother, m))
+    and evidence.self_only.out_of
+      == markers.count(m => @has_all(m) and differs(@mother, @father, m))
     and evidence.cross_only.count == markers.count(m => @fits_cross(m) and not @fits_self(m))
     and evidence.self_only.count
       == markers.count(m => @has_all(m) and @fits_self(m) and not @fits_cross(m))
 }
 
-spec fn Trio.has_pair(self, marker: Marker) -> Bool {
+pub spec fn Trio.has_pair(self, marker: Marker) -> Bool {
   @seedling.get(marker) is some(:called(_)) and @mother.get(marker) is some(:called(_))
 }
 
-spec fn Trio.has_all(self, marker: Marker) -> Bool {
+pub spec fn Trio.has_all(self, marker: Marker) -> Bool {
   @has_pair(marker) and @father.get(marker) is some(:called(_))
 }
 
@@ -113,4 +117,10 @@ pub spec fn Trio.fits_cross(self, marker: Marker) -> Bool {
     and @mother.get(marker) is some(:called(mother))
     and @father.get(marker) is some(:called(father))
     and child.could_come_from(mother, father)
+}
+
+spec fn differs(parent: [Reading], other: [Reading], marker: Marker) -> Bool {
+  parent.get(marker) is some(:called(a))
+    and other.get(marker) is some(:called(b))
+    and ((a.low != b.low and a.low != b.high) or (a.high != b.low and a.high != b.high))
 }

@@ -1,0 +1,68 @@
+// Turns a seedling's evidence into a verdict.
+import ./evidence { Evidence, Tally }
+import ./thresholds { Thresholds, share_of }
+
+pub type Verdict =
+  | true_cross
+  | self_pollination
+  | stray_pollen
+  | mix_up(Suspicion)
+  | undecided(Doubt)
+
+pub type Suspicion =
+  | not_from_mother  // The stated mother couldn't have borne this seedling.
+
+pub type Doubt =
+  | too_few_markers
+  | too_few_distinguishing
+  | conflicting_markers  // There are too many mismatches to accept, and too few to rule out.
+
+pub fn judge(evidence: Evidence, thresholds: Thresholds) -> Verdict {
+  if evidence.against_mother.out_of < thresholds.min_markers { return :undecided(:too_few_markers) }
+  if is_decisive(evidence.against_mother, thresholds) { return :mix_up(:not_from_mother) }
+  if not is_excused(evidence.against_mother, thresholds) { return :undecided(:conflicting_markers) }
+  if evidence.against_cross.out_of < thresholds.min_markers { return :undecided(:too_few_markers) }
+
+  could_be_cross = not rules_out_cross(evidence, thresholds)
+  could_be_self = not rules_out_self(evidence, thresholds)
+  if not could_be_cross and not could_be_self { return :stray_pollen }
+
+  fits_cross = could_be_cross and is_excused(evidence.against_cross, thresholds)
+  fits_self = could_be_self and is_excused(evidence.against_self, thresholds)
+  if fits_cross and outweighs(evidence.cross_only, evidence.self_only, thresholds) {
+    return :true_cross
+  }
+
+  if fits_self and outweighs(evidence.self_only, evidence.cross_only, thresholds) {
+    return :self_pollination
+  }
+
+  :undecided(if fits_cross or fits_self { :too_few_distinguishing } else { :conflicting_markers })
+}
+
+// Between close relatives, the few markers that differ can vanish in the allowance for the whole
+// panel. So the distinguishing markers are also weighed by themselves.
+pub fn rules_out_cross(evidence: Evidence, thresholds: Thresholds) -> Bool {
+  is_decisive(evidence.against_cross, thresholds) or is_decisive(evidence.self_only, thresholds)
+}
+
+pub fn rules_out_self(evidence: Evidence, thresholds: Thresholds) -> Bool {
+  is_decisive(evidence.against_self, thresholds) or is_decisive(evidence.cross_only, thresholds)
+}
+
+// Whether reading errors could account for the whole tally.
+pub fn is_excused(tally: Tally, thresholds: Thresholds) -> Bool { surplus(tally, thresholds) <= 0 }
+
+fn is_decisive(tally: Tally, thresholds: Thresholds) -> Bool {
+  surplus(tally, thresholds) >= thresholds.min_distinguishing
+}
+
+// Each marker that points the other way cancels one in favor.
+fn outweighs(in_favor: Tally, contrary: Tally, thresholds: Thresholds) -> Bool {
+  surplus(in_favor, thresholds) - contrary.count >= thresholds.min_distinguishing
+}
+
+// The markers in a tally beyond those that are put down to reading errors.
+fn surplus(tally: Tally, thresholds: Thresholds) -> Int {
+  tally.count - share_of(tally.out_of, thresholds.error_allowance)
+}
