@@ -67,7 +67,7 @@ pub fn Evidence.add(edit self, seedling: Reading, mother: Reading, father: Readi
   }
 }
 
-fn Tally.add(edit self, is_shown: Bool) {
+pub fn Tally.add(edit self, is_shown: Bool) {
   @out_of += 1
   if is_shown { @count += 1 }
 }

@@ -1,4 +1,5 @@
 // Helpers that the tests of several modules share.
+import ./batch { Batch }
 import ./evidence { Evidence, Trio }
 import ./genotype { Reading }
 
@@ -20,4 +21,26 @@ pub fn evidence_of(seedling: Str, mother: Str, father: Str) -> Evidence {
   Trio { seedling: child, mother: seed_parent, father: pollen_parent }.evidence(
     List.filled_by(child.size, marker => marker)
   )
+}
+
+// Builds a batch from labels and rows, with markers named m1, m2 and so on. A label is a name, or a
+// seedling's name, mother and father. The name "s*2" stands for two samples, s1 and s2.
+pub fn batch_of(samples: [(Str, Str)]) -> Batch {
+  var batch = Batch.new(List.filled_by(row(samples[0].1).size, index => "m{index + 1}"))
+  for (label, readings) in samples {
+    for name in names_in(label) { batch.add_sample(name, row(readings)) }
+  }
+
+  for (label, _) in samples {
+    [_, mother, father] = label.words().list() else continue
+    for name in names_in(label) { batch.add_pedigree(name, mother, father) }
+  }
+
+  batch
+}
+
+fn names_in(label: Str) -> List<Text> {
+  (name, times) = label.cut(' ').0.cut('*')
+  digits = times else return [name]
+  List.filled_by(digits.to_int() else panic("not a count"), index => "{name}{index + 1}")
 }

@@ -13,6 +13,8 @@ pub data Thresholds {
   min_distinguishing: Minimum = 3,
   // The share of a seedling's markers that may be put down to reading errors.
   error_allowance: Percent = 3,
+  // The seedlings that it takes to cast doubt on something that they share, such as their mother.
+  min_seedlings: Minimum = 4,
 }
 
 // Returns this share of `whole`, rounded down.

@@ -8,9 +8,13 @@ pub type Verdict =
   | stray_pollen
   | mix_up(Suspicion)
   | undecided(Doubt)
+  | parent       // It has no pedigree to check, and nothing speaks against it.
+  | no_pedigree  // It's neither a seedling nor a parent.
 
 pub type Suspicion =
   | not_from_mother  // The stated mother couldn't have borne this seedling.
+  // Most of the seedlings that name this sample as their mother rule it out.
+  | not_mother_of_seedlings
 
 pub type Doubt =
   | too_few_markers

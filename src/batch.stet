@@ -1,0 +1,88 @@
+// The samples that are checked together, with all that the lab was told about them.
+import ./evidence { Trio }
+import ./genotype { Reading }
+
+// A sample's position in its batch.
+pub type SampleId = Size
+
+pub data Parents { mother: SampleId, father: SampleId }
+
+// A sample that has parents is a seedling. It may also be the parent of others.
+pub data Sample { name: Text, readings: List<Reading>, parents: Parents? = none }
+
+// Add the samples first, and then their pedigrees. A call that fails changes nothing.
+pub type Batch {
+  pub readonly marker_names: List<Text>,
+  pub readonly samples: List<Sample> = [],
+  ids: Map<Text, SampleId> = Map(),
+}
+
+pub type BatchError =
+  | blank_name
+  | repeated_marker(Text)
+  | repeated_sample(Text)
+  | wrong_reading_count(Text)
+  | unknown_sample(Text)
+  | repeated_pedigree(Text)
+  | own_parent(Text)
+  | same_parent_twice(Text)
+
+pub BatchError is Shown {
+  fn text(self) -> Text {
+    match self {
+      :blank_name => "a name is blank"
+      :repeated_marker(name) => "marker {name} is listed twice"
+      :repeated_sample(name) => "sample {name} is listed twice"
+      :wrong_reading_count(name) => "sample {name} doesn't have one reading for each marker"
+      :unknown_sample(name) => "sample {name} isn't among the readings"
+      :repeated_pedigree(name) => "sample {name} already has a pedigree"
+      :own_parent(name) => "sample {name} is listed as its own parent"
+      :same_parent_twice(name) => "sample {name} needs two different parents"
+    }
+  }
+}
+
+pub fn Batch.new(take marker_names: List<Text>) -> Batch {
+  var seen = Set<Text>()
+  for name in marker_names {
+    if name.is_blank() { fail BatchError.blank_name }
+    if seen.has(name) { fail BatchError.repeated_marker(name) }
+    seen.add(name)
+  }
+
+  Batch { marker_names }
+}
+
+// The readings are in the same order as the batch's markers.
+pub fn Batch.add_sample(edit self, name: Str, take readings: List<Reading>) {
+  if name.is_blank() { fail BatchError.blank_name }
+  if @ids.has(name) { fail BatchError.repeated_sample(name) }
+  if readings.size != @marker_names.size { fail BatchError.wrong_reading_count(name) }
+
+  @ids[name] = @samples.size
+  @samples.push(Sample { name, readings })
+}
+
+// The mother is the plant that bore the seed, and the father is the intended source of the pollen.
+pub fn Batch.add_pedigree(edit self, seedling: Str, mother: Str, father: Str) {
+  id = @id_of(seedling)
+  parents = Parents { mother: @id_of(mother), father: @id_of(father) }
+  if @samples[id].parents is not none { fail BatchError.repeated_pedigree(seedling) }
+  if id == parents.mother or id == parents.father { fail BatchError.own_parent(seedling) }
+  if parents.mother == parents.father { fail BatchError.same_parent_twice(seedling) }
+
+  @samples[id].parents = parents
+}
+
+pub fn Batch.trio(self, seedling: SampleId, parents: Parents) -> Trio {
+  Trio {
+    seedling: @samples[seedling].readings,
+    mother: @samples[parents.mother].readings,
+    father: @samples[parents.father].readings,
+  }
+}
+
+fn Batch.id_of(self, name: Str) -> SampleId {
+  if name.is_blank() { fail BatchError.blank_name }
+  @ids.get(name) else fail BatchError.unknown_sample(name)
+}

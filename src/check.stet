@@ -1,0 +1,78 @@
+// The library's entry point, which gives every sample in a batch its verdict.
+import ./batch { Batch, SampleId }
+import ./evidence { Evidence, Marker, Tally }
+import ./thresholds { Thresholds }
+import ./verdict { Verdict, judge }
+
+pub data Report {
+  // One finding for each sample, in the batch's order.
+  findings: List<Finding>,
+  used_markers: List<Marker>,
+}
+
+pub data Finding {
+  sample: Text,
+  verdict: Verdict,
+  // How many of the markers in use were read in this sample.
+  markers_read: Int,
+  // How the sample compares with its stated parents, if it has any.
+  evidence: Evidence? = none,
+  // Its true crosses, out of the seedlings that name it as a parent.
+  offspring: Tally = Tally {},
+}
+
+pub fn check(batch: Batch, thresholds: Thresholds = Thresholds {}) -> Report {
+  used_markers = List.filled_by(batch.marker_names.size, marker => Marker(marker))
+  var findings =
+    List.filled_by(batch.samples.size, id => examine(batch, id, used_markers, thresholds))
+  review_parents(edit findings, batch, thresholds)
+  Report { findings, used_markers }
+}
+
+fn examine(batch: Batch, id: SampleId, markers: [Marker], thresholds: Thresholds) -> Finding {
+  sample = batch.samples[id]
+  markers_read = markers.count(marker => sample.readings[marker] is :called(_))
+  parents = sample.parents
+    else return Finding { sample: sample.name, verdict: :no_pedigree, markers_read }
+
+  evidence = batch.trio(id, parents).evidence(markers)
+  Finding { sample: sample.name, verdict: judge(evidence, thresholds), markers_read, evidence }
+}
+
+// How the seedlings that name a sample as a parent were judged.
+data Family { offspring: Tally = Tally {}, borne: Int = 0, disowned: Int = 0, selfed: Int = 0 }
+
+// Judges each parent by its seedlings. Only a mother can come under suspicion this way, since
+// seedlings that don't fit their father look just like stray pollen.
+fn review_parents(edit findings: [Finding], batch: Batch, thresholds: Thresholds) {
+  families = families_of(findings, batch)
+  for id, family in families {
+    findings[id].offspring = family.offspring
+    if family.disowns_mother(thresholds) {
+      findings[id].verdict = :mix_up(:not_mother_of_seedlings)
+    } else if family.offspring.out_of > 0 and findings[id].verdict == :no_pedigree {
+      findings[id].verdict = :parent
+    }
+  }
+}
+
+fn families_of(findings: [Finding], batch: Batch) -> List<Family> {
+  var families = List.filled(findings.size, Family {})
+  for id, finding in findings {
+    parents = batch.samples[id].parents else continue
+    families[parents.father].offspring.add(finding.verdict == :true_cross)
+
+    edit family = families[parents.mother]
+    family.offspring.add(finding.verdict == :true_cross)
+    family.borne += 1
+    if finding.verdict == :mix_up(:not_from_mother) { family.disowned += 1 }
+    if finding.verdict == :self_pollination { family.selfed += 1 }
+  }
+
+  families
+}
+
+fn Family.disowns_mother(self, thresholds: Thresholds) -> Bool {
+  is_vouched_for = @offspring.count > 0 or @selfed > 0
+  not is_vouched_for and @disowned >= thresholds.min_seedlings and @disowned * 2 > @borne
+}
