@@ -22,6 +22,11 @@ pub data Evidence {
   self_only: Tally = Tally {},
 }
 
+// The tallies, in the order in which reports show them.
+pub fn Evidence.tallies(self) -> [Tally; 5] {
+  [@against_mother, @against_self, @against_cross, @cross_only, @self_only]
+}
+
 // The readings of a seedling and two parents, each with one for every marker.
 pub data Trio { seedling: [Reading], mother: [Reading], father: [Reading] }
 

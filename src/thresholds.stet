@@ -1,6 +1,6 @@
 // The acceptance thresholds, which say how much evidence is enough.
 
-type Hundredths = Decimal(2)
+pub type Hundredths = Decimal(2)
 pub type Percent = Hundredths where 0 <= it <= 100
 
 // A threshold of zero would let a conclusion rest on no evidence at all.

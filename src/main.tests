@@ -1,0 +1,76 @@
+// These tests run the real main on a simulated machine.
+import server/scenarios { CommandResult, run_command }
+
+const readings = """
+  sample,m1,m2,m3,m4,m5,m6,m7,m8,m9,m10,m11,m12
+  M,AA,AA,AA,AA,AA,CC,CC,CC,CC,CC,CC,CC
+  F,GG,GG,GG,GG,GG,CC,CC,CC,CC,CC,CC,CC
+  a,AG,GA,AG,AG,AG,CC,CC,CC,CC,CC,CC,CC
+  b,AA,AA,AA,AA,AA,CC,CC,CC,CC,CC,CC,CC
+  c,AG,AG,,,,CC,CC,CC,CC,CC,CC,CC
+  d,AG,AG,AG,AG,AG,CT,CC,CC,CC,CC,CC,CC
+  """
+
+const samples = "sample,mother,father\na,M,F\nb,M,F\nc,M,F\nd,M,F\n"
+
+fn with_tool(scene: fn()) {
+  files = [("readings.csv", readings), ("samples.csv", samples)]
+  scenarios.run(main, autostart: false, files: files.map(x => (x.0, x.1.bytes)), scene)
+}
+
+fn verdict_line(options: Str, sample: Str) -> Text {
+  output = run_command("readings.csv samples.csv {options}").stdout
+  output.lines().first_where(line => line.starts_with("{sample} ")) else panic("no such sample")
+}
+
+test "the report has a line for each sample" with scenarios {
+  with_tool(() => {
+    run = run_command("readings.csv samples.csv")
+    expect run.exit_code == 0 and run.stderr == ""
+    expect run.stdout.lines().map(line => line.words().list().join(" ")).join("\n") == """
+      Samples: 6
+      parent 2
+      undecided 2
+      true cross 1
+      self-pollination 1
+
+      Markers: 12 of 12 used
+
+      sample verdict read not mother not self not cross cross only self only notes
+      M parent 12 true crosses among its seedlings: 1 of 4
+      F parent 12 true crosses among its seedlings: 1 of 4
+      a true cross 12 0/12 5/12 0/12 5/5 0/5
+      b self-pollination 12 0/12 0/12 5/12 0/5 5/5
+      c undecided 9 0/9 2/9 0/9 2/2 0/2 too few markers read in it and its parents
+      d undecided 12 0/12 6/12 1/12 5/5 0/5 too many mismatches to accept, too few to rule out
+      """
+  })
+}
+
+test "the thresholds can be set" with scenarios {
+  with_tool(() => {
+    expect verdict_line("--min-markers 13", "a").contains("undecided")
+    expect verdict_line("--min-markers 9 --min-distinguishing 2", "c").contains("true cross")
+    expect verdict_line("--error-allowance 8.33", "d").contains("undecided")
+    expect verdict_line("--error-allowance 8.34", "d").contains("true cross")
+  })
+}
+
+test "a threshold that's out of range is refused" with scenarios {
+  option = each("--min-distinguishing 0", "--error-allowance 100.01", "--error-allowance=-1")
+  with_tool(() => {
+    refused = run_command("readings.csv samples.csv {option}")
+    expect refused.exit_code == 2 and refused.stdout == ""
+  })
+}
+
+test "bad input is named, and nothing is reported" with scenarios {
+  with_tool(() => {
+    expect run_command("readings.csv lost.csv")
+      == CommandResult { exit_code: 2, stderr: "truecross: lost.csv: no such file or folder\n" }
+    expect run_command("readings.csv readings.csv") == CommandResult {
+      exit_code: 2,
+      stderr: "truecross: readings.csv: line 1: there's no column named mother\n",
+    }
+  })
+}

@@ -1,0 +1,35 @@
+// Puts findings into words, for every report that a person reads.
+import ./check { Finding }
+import ./verdict { Verdict }
+
+pub table verdict_name(verdict: Verdict) -> Str {
+  :true_cross       => "true cross"
+  :self_pollination => "self-pollination"
+  :stray_pollen     => "stray pollen"
+  :mix_up(_)        => "likely mix-up"
+  :undecided(_)     => "undecided"
+  :parent           => "parent"
+  :no_pedigree      => "no pedigree"
+}
+
+pub table reason(verdict: Verdict) -> Str? {
+  :mix_up(:not_from_mother)           => "doesn't fit its mother"
+  :mix_up(:not_mother_of_seedlings)   => "most of its seedlings rule it out as their mother"
+  :undecided(:too_few_markers)        => "too few markers read in it and its parents"
+  :undecided(:too_few_distinguishing) => "too few markers tell a cross from a self"
+  :undecided(:conflicting_markers)    => "too many mismatches to accept, too few to rule out"
+  :true_cross or :self_pollination or :stray_pollen or :parent or :no_pedigree => none
+}
+
+// What there is to say about a sample, beyond its verdict and its counts.
+pub fn notes(finding: Finding) -> Text {
+  var parts = List<Text>()
+  if reason(finding.verdict) is some(why) { parts.push(why) }
+  if finding.offspring.out_of > 0 {
+    parts.push(
+      "true crosses among its seedlings: {finding.offspring.count} of {finding.offspring.out_of}"
+    )
+  }
+
+  parts.join("; ")
+}
