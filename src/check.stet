@@ -1,13 +1,14 @@
 // The library's entry point, which gives every sample in a batch its verdict.
 import ./batch { Batch, SampleId }
 import ./evidence { Evidence, Marker, Tally }
+import ./screening { Panel }
 import ./thresholds { Thresholds }
 import ./verdict { Verdict, judge }
 
 pub data Report {
   // One finding for each sample, in the batch's order.
   findings: List<Finding>,
-  used_markers: List<Marker>,
+  panel: Panel,
 }
 
 pub data Finding {
@@ -22,11 +23,14 @@ pub data Finding {
 }
 
 pub fn check(batch: Batch, thresholds: Thresholds = Thresholds {}) -> Report {
-  used_markers = List.filled_by(batch.marker_names.size, marker => Marker(marker))
+  var panel = Panel(batch)
+  panel.drop_failing(batch, thresholds)
+  panel.drop_mismatching(batch, List.filled_by(batch.samples.size, id => SampleId(id)), thresholds)
+
   var findings =
-    List.filled_by(batch.samples.size, id => examine(batch, id, used_markers, thresholds))
+    List.filled_by(batch.samples.size, id => examine(batch, id, panel.used, thresholds))
   review_parents(edit findings, batch, thresholds)
-  Report { findings, used_markers }
+  Report { findings, panel }
 }
 
 fn examine(batch: Batch, id: SampleId, markers: [Marker], thresholds: Thresholds) -> Finding {
@@ -74,5 +78,5 @@ fn families_of(findings: [Finding], batch: Batch) -> List<Family> {
 
 fn Family.disowns_mother(self, thresholds: Thresholds) -> Bool {
   is_vouched_for = @offspring.count > 0 or @selfed > 0
-  not is_vouched_for and @disowned >= thresholds.min_seedlings and @disowned * 2 > @borne
+  not is_vouched_for and @disowned >= thresholds.min_samples and @disowned * 2 > @borne
 }

@@ -19,7 +19,11 @@ data Options {
   min_markers: Minimum = defaults.min_markers,  // markers to compare for any verdict
   min_distinguishing: Minimum = defaults.min_distinguishing,  // markers that rule an origin out
   error_allowance: Percent = defaults.error_allowance,  // percent of markers put down to misreading
-  min_seedlings: Minimum = defaults.min_seedlings,  // seedlings that cast doubt on what they share
+  min_samples: Minimum = defaults.min_samples,  // samples that cast doubt on what they share
+  // percent of samples that a marker may fail in
+  max_marker_failures: Percent = defaults.max_marker_failures,
+  // percent of seedlings that a marker may mismatch in
+  max_marker_mismatches: Percent = defaults.max_marker_mismatches,
 }
 
 Options is cli.Cli { readings as "READINGS", samples as "SAMPLES" }
@@ -29,7 +33,9 @@ fn Options.thresholds(self) -> Thresholds {
     min_markers: @min_markers,
     min_distinguishing: @min_distinguishing,
     error_allowance: @error_allowance,
-    min_seedlings: @min_seedlings,
+    min_samples: @min_samples,
+    max_marker_failures: @max_marker_failures,
+    max_marker_mismatches: @max_marker_mismatches,
   }
 }
 

@@ -1,5 +1,5 @@
 // These tests run the real main on a simulated machine.
-import server/scenarios { CommandResult, run_command }
+import server/scenarios { CommandResult, run_command, write_file }
 
 const readings = """
   sample,m1,m2,m3,m4,m5,m6,m7,m8,m9,m10,m11,m12
@@ -53,6 +53,20 @@ test "the thresholds can be set" with scenarios {
     expect verdict_line("--min-markers 9 --min-distinguishing 2", "c").contains("true cross")
     expect verdict_line("--error-allowance 8.33", "d").contains("undecided")
     expect verdict_line("--error-allowance 8.34", "d").contains("true cross")
+    expect verdict_line("--min-samples 1", "d").contains("true cross")
+    expect verdict_line("--min-samples 1 --max-marker-mismatches 34", "d").contains("undecided")
+  })
+}
+
+test "the report says why a marker was dropped" with scenarios {
+  with_tool(() => {
+    write_file("failed.csv", readings.replace(",,,,", ",?,,,"))
+    output = run_command("failed.csv samples.csv --min-samples 1 --max-marker-failures 16").stdout
+    expect output.contains("""
+      Markers: 10 of 12 used
+        m3  dropped: failed in 1 of 6 samples
+        m6  dropped: mismatched in 1 of 3 seedlings that otherwise fit
+      """)
   })
 }
 

@@ -23,7 +23,10 @@ fn verdict_totals(report: Report) -> Text {
 }
 
 fn marker_summary(batch: Batch, report: Report) -> Text {
-  "Markers: {report.used_markers.size} of {batch.marker_names.size} used\n"
+  rows: List<List<Text>> =
+    report.panel.dropped.map(dropped => ["", dropped.marker, wording.flaw(dropped)])
+  "Markers: {report.panel.used.size} of {batch.marker_names.size} used\n"
+    + unicode.format_table(rows, [])
 }
 
 const headings: List<Text> = [

@@ -13,8 +13,12 @@ pub data Thresholds {
   min_distinguishing: Minimum = 3,
   // The share of a seedling's markers that may be put down to reading errors.
   error_allowance: Percent = 3,
-  // The seedlings that it takes to cast doubt on something that they share, such as their mother.
-  min_seedlings: Minimum = 4,
+  // The samples that it takes to cast doubt on something that they share, such as a marker.
+  min_samples: Minimum = 4,
+  // A marker is dropped if it fails in more than this share of the samples that it was run on,
+  max_marker_failures: Percent = 20,
+  // or if it mismatches in more than this share of the seedlings that otherwise fit.
+  max_marker_mismatches: Percent = 10,
 }
 
 // Returns this share of `whole`, rounded down.

@@ -1,5 +1,5 @@
 // Turns a seedling's evidence into a verdict.
-import ./evidence { Evidence, Tally }
+import ./evidence { Evidence, Marker, Tally, Trio }
 import ./thresholds { Thresholds, share_of }
 
 pub type Verdict =
@@ -44,13 +44,36 @@ pub fn judge(evidence: Evidence, thresholds: Thresholds) -> Verdict {
   :undecided(if fits_cross or fits_self { :too_few_distinguishing } else { :conflicting_markers })
 }
 
+// Which of the stated cross and selfing a seedling may have come from.
+pub data Origins { cross: Bool, selfing: Bool }
+
+// Returns whichever has fewer mismatches, or both if they tie, less any that's ruled out.
+pub fn likeliest_origins(evidence: Evidence, thresholds: Thresholds) -> Origins {
+  (against_cross, against_self) = (evidence.against_cross.count, evidence.against_self.count)
+  Origins {
+    cross: against_cross <= against_self and not rules_out_cross(evidence, thresholds),
+    selfing: against_self <= against_cross and not rules_out_self(evidence, thresholds),
+  }
+}
+
+pub fn Origins.is_empty(self) -> Bool { not @cross and not @selfing }
+
+// Whether one of these origins explains the seedling at a marker, or none if a reading is missing.
+pub fn Origins.explain(self, trio: Trio, marker: Marker) -> Bool? {
+  :called(child) = trio.seedling[marker] else return none
+  :called(mother) = trio.mother[marker] else return none
+  :called(father) = trio.father[marker] else return none
+  (@cross and child.could_come_from(mother, father))
+    or (@selfing and child.could_come_from(mother, mother))
+}
+
 // Between close relatives, the few markers that differ can vanish in the allowance for the whole
 // panel. So the distinguishing markers are also weighed by themselves.
-pub fn rules_out_cross(evidence: Evidence, thresholds: Thresholds) -> Bool {
+fn rules_out_cross(evidence: Evidence, thresholds: Thresholds) -> Bool {
   is_decisive(evidence.against_cross, thresholds) or is_decisive(evidence.self_only, thresholds)
 }
 
-pub fn rules_out_self(evidence: Evidence, thresholds: Thresholds) -> Bool {
+fn rules_out_self(evidence: Evidence, thresholds: Thresholds) -> Bool {
   is_decisive(evidence.against_self, thresholds) or is_decisive(evidence.cross_only, thresholds)
 }
 

@@ -1,5 +1,6 @@
 // Puts findings into words, for every report that a person reads.
 import ./check { Finding }
+import ./screening { DroppedMarker }
 import ./verdict { Verdict }
 
 pub table verdict_name(verdict: Verdict) -> Str {
@@ -32,4 +33,12 @@ pub fn notes(finding: Finding) -> Text {
   }
 
   parts.join("; ")
+}
+
+pub fn flaw(dropped: DroppedMarker) -> Text {
+  share = "{dropped.tally.count} of {dropped.tally.out_of}"
+  match dropped.flaw {
+    :often_fails => "dropped: failed in {share} samples"
+    :often_mismatches => "dropped: mismatched in {share} seedlings that otherwise fit"
+  }
 }
