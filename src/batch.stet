@@ -1,6 +1,7 @@
 // The samples that are checked together, with all that the lab was told about them.
 import ./evidence { Trio }
 import ./genotype { Reading }
+import ./tray { TraySize, Well }
 
 // A sample's position in its batch.
 pub type SampleId = Size
@@ -10,11 +11,17 @@ pub data Parents { mother: SampleId, father: SampleId }
 // A sample that has parents is a seedling. It may also be the parent of others.
 pub data Sample { name: Text, readings: List<Reading>, parents: Parents? = none }
 
-// Add the samples first, and then their pedigrees. A call that fails changes nothing.
+// The sample that's meant to be in each of a tray's filled wells.
+pub type Layout = Map<Well, SampleId>
+
+// Add the samples first, and then their pedigrees and positions. A call that fails changes nothing.
 pub type Batch {
   pub readonly marker_names: List<Text>,
   pub readonly samples: List<Sample> = [],
+  pub readonly tray_size: TraySize,
+  pub readonly trays: Map<Text, Layout> = Map(),
   ids: Map<Text, SampleId> = Map(),
+  placed: Set<SampleId> = Set(),
 }
 
 pub type BatchError =
@@ -26,6 +33,9 @@ pub type BatchError =
   | repeated_pedigree(Text)
   | own_parent(Text)
   | same_parent_twice(Text)
+  | repeated_position(Text)
+  | outside_tray(Text, TraySize)
+  | well_taken(Text, by: Text)
 
 pub BatchError is Shown {
   fn text(self) -> Text {
@@ -38,11 +48,14 @@ pub BatchError is Shown {
       :repeated_pedigree(name) => "sample {name} already has a pedigree"
       :own_parent(name) => "sample {name} is listed as its own parent"
       :same_parent_twice(name) => "sample {name} needs two different parents"
+      :repeated_position(name) => "sample {name} already has a well"
+      :outside_tray(name, size) => "sample {name} is in a well outside a tray of size {size}"
+      :well_taken(name, other) => "sample {name} is in the same well as {other}"
     }
   }
 }
 
-pub fn Batch.new(take marker_names: List<Text>) -> Batch {
+pub fn Batch.new(take marker_names: List<Text>, tray_size: TraySize = TraySize {}) -> Batch {
   var seen = Set<Text>()
   for name in marker_names {
     if name.is_blank() { fail BatchError.blank_name }
@@ -50,7 +63,7 @@ pub fn Batch.new(take marker_names: List<Text>) -> Batch {
     seen.add(name)
   }
 
-  Batch { marker_names }
+  Batch { marker_names, tray_size }
 }
 
 // The readings are in the same order as the batch's markers.
@@ -72,6 +85,20 @@ pub fn Batch.add_pedigree(edit self, seedling: Str, mother: Str, father: Str) {
   if parents.mother == parents.father { fail BatchError.same_parent_twice(seedling) }
 
   @samples[id].parents = parents
+}
+
+// Records where a sample was meant to be. One without a position is taken to be correctly placed.
+pub fn Batch.add_position(edit self, sample: Str, tray: Str, well: Well) {
+  id = @id_of(sample)
+  if tray.is_blank() { fail BatchError.blank_name }
+  if @placed.has(id) { fail BatchError.repeated_position(sample) }
+  if not @tray_size.has(well) { fail BatchError.outside_tray(sample, @tray_size) }
+  if @trays.get(tray)?.get(well) is some(other) {
+    fail BatchError.well_taken(sample, by: @samples[other].name)
+  }
+
+  @trays.get_or_insert(tray, Map()).put(well, id)
+  @placed.add(id)
 }
 
 pub fn Batch.trio(self, seedling: SampleId, parents: Parents) -> Trio {

@@ -26,3 +26,19 @@ test "a seedling has one pedigree, of two other samples" {
   expect batch.add_pedigree("s", "F", "M") fails :repeated_pedigree("s")
   expect batch.samples[2].parents == Parents { mother: 0, father: 1 }
 }
+
+test "a sample has one well, inside its tray and to itself" {
+  var batch = batch_of([("M", "AA"), ("F", "GG")])
+  corner = Well { row: 7, column: 11 }
+  batch.add_position("M", "T1", corner)
+  expect batch.add_position("M", "T2", corner) fails :repeated_position("M")
+  expect batch.add_position("F", "T1", corner) fails :well_taken("F", by: "M")
+  expect batch.add_position("F", "", corner) fails :blank_name
+
+  outside =
+    each(Well { row: 8, column: 0 }, Well { row: 0, column: 12 }, Well { row: -1, column: 0 })
+  expect batch.add_position("F", "T3", outside) fails :outside_tray("F", _)
+
+  batch.add_position("F", "T2", corner)
+  expect batch.trays.keys() == ["T1", "T2"]
+}

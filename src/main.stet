@@ -9,13 +9,15 @@ import ./check { check }
 import ./sheets
 import ./text_report
 import ./thresholds { Minimum, Percent, Thresholds }
+import ./tray { TraySize }
 
 const defaults = Thresholds {}
 
 // Judges from genetic markers whether seedlings came from their stated parents.
 data Options {
   readings: cli.File,  // a CSV file with a row for each sample and a column for each marker
-  samples: cli.File,  // a CSV file with the columns sample, mother and father
+  samples: cli.File,  // a CSV file with the columns sample, mother, father, tray and well
+  tray_size: TraySize = TraySize {},  // rows and columns of each tray
   min_markers: Minimum = defaults.min_markers,  // markers to compare for any verdict
   min_distinguishing: Minimum = defaults.min_distinguishing,  // markers that rule an origin out
   error_allowance: Percent = defaults.error_allowance,  // percent of markers put down to misreading
@@ -47,7 +49,7 @@ fn read_sheet(file: cli.File) -> Text {
 
 fn load(options: Options) -> Batch {
   (readings, samples) = (read_sheet(options.readings), read_sheet(options.samples))
-  var batch = sheets.load_readings(readings) catch e {
+  var batch = sheets.load_readings(readings, options.tray_size) catch e {
     fail BadInput { message: "{options.readings.text()}: {e}" }
   }
 

@@ -2,6 +2,7 @@
 import csv
 import ./batch { Batch }
 import ./genotype { Reading }
+import ./tray { TraySize, Well }
 
 pub data SheetError { line: Int, message: Text }
 
@@ -10,13 +11,13 @@ pub SheetError is Shown {
 }
 
 // Reads a sheet with the samples' names in its first column, and a column for each marker.
-pub fn load_readings(text: Str) -> Batch {
+pub fn load_readings(text: Str, tray_size: TraySize = TraySize {}) -> Batch {
   var sheet = open(text)
   if sheet.names.size < 2 {
     fail refusal(sheet, "expected a header that names the markers")
   }
 
-  var batch = Batch.new(sheet.names[1..].map(name => Text(name.trim()))) catch e {
+  var batch = Batch.new(sheet.names[1..].map(name => Text(name.trim())), tray_size) catch e {
     fail refusal(sheet, "{e}")
   }
 
@@ -40,8 +41,8 @@ fn readings_in_row(sheet: csv.Reader) -> List<Reading> {
   readings
 }
 
-// Adds what a sample sheet says to the batch. It has the columns sample, mother and father. If it
-// fails, the rows before the bad one have been added.
+// Adds what a sample sheet says to the batch. It has the columns sample, mother and father, and may
+// have tray and well. If it fails, the rows before the bad one have been added.
 pub fn load_sample_sheet(edit batch: Batch, text: Str) {
   var sheet = open(text)
   sheet.rename_columns(name => name.trim().lower_ascii()) catch e { fail malformed(e) }
@@ -50,11 +51,26 @@ pub fn load_sample_sheet(edit batch: Batch, text: Str) {
   }
 
   while next_row(edit sheet) {
-    (sample, mother, father) = (cell(sheet, "sample"), cell(sheet, "mother"), cell(sheet, "father"))
-    if mother != "" or father != "" {
-      batch.add_pedigree(sample, mother, father) catch e { fail refusal(sheet, "{e}") }
-    }
+    add_pedigree(edit batch, sheet)
+    add_position(edit batch, sheet)
   }
+}
+
+fn add_pedigree(edit batch: Batch, sheet: csv.Reader) {
+  (mother, father) = (cell(sheet, "mother"), cell(sheet, "father"))
+  if mother == "" and father == "" { return }
+  if mother == "" or father == "" { fail refusal(sheet, "expected both a mother and a father") }
+
+  batch.add_pedigree(cell(sheet, "sample"), mother, father) catch e { fail refusal(sheet, "{e}") }
+}
+
+fn add_position(edit batch: Batch, sheet: csv.Reader) {
+  (tray, well_name) = (cell(sheet, "tray"), cell(sheet, "well"))
+  if tray == "" and well_name == "" { return }
+  if tray == "" or well_name == "" { fail refusal(sheet, "expected both a tray and a well") }
+
+  well = Well.parse(well_name) else fail refusal(sheet, "\"{well_name}\" isn't a well, such as A1")
+  batch.add_position(cell(sheet, "sample"), tray, well) catch e { fail refusal(sheet, "{e}") }
 }
 
 fn open(text: Str) -> csv.Reader {

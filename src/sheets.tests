@@ -42,7 +42,23 @@ test "bad readings are refused, with their line" {
 
 test "a bad sample sheet is refused, with its line" {
   expect complaint(readings, "sample,mother\n") == "line 1: there's no column named father"
-  expect complaint(readings, "sample,mother,father\ns,M,\n") == "line 2: a name is blank"
+  expect complaint(readings, "sample,mother,father\ns,M,\n")
+    == "line 2: expected both a mother and a father"
   expect complaint(readings, "sample,mother,father\n\nt,M,F\n")
     == "line 3: sample t isn't among the readings"
+}
+
+const with_positions = "sample,mother,father,tray,well\n"
+
+test "the sample sheet may give positions" {
+  batch = load(readings, "{with_positions}M,,,T1,A1\nF,,,,\ns,M,F,T1,b03\n")
+  expect batch.trays.get("T1")?.entry_list().map(entry => (entry.key, entry.value))
+    == [(Well { row: 0, column: 0 }, 0), (Well { row: 1, column: 2 }, 2)]
+}
+
+test "a bad position is refused, with its line" {
+  expect complaint(readings, "{with_positions}M,,,,A1") == "line 2: expected both a tray and a well"
+  expect complaint(readings, "{with_positions}M,,,T1,13") == `line 2: "13" isn't a well, such as A1`
+  expect complaint(readings, "{with_positions}M,,,T1,A13")
+    == "line 2: sample M is in a well outside a tray of size 8x12"
 }
