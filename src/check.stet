@@ -1,6 +1,7 @@
 // The library's entry point, which gives every sample in a batch its verdict.
 import ./batch { Batch, SampleId }
 import ./evidence { Evidence, Marker, Tally }
+import ./rotation { Rotations, TrayTest, find_rotations }
 import ./screening { Panel }
 import ./thresholds { Thresholds }
 import ./verdict { Verdict, judge }
@@ -9,6 +10,7 @@ pub data Report {
   // One finding for each sample, in the batch's order.
   findings: List<Finding>,
   panel: Panel,
+  trays: List<TrayTest>,
 }
 
 pub data Finding {
@@ -20,27 +22,62 @@ pub data Finding {
   evidence: Evidence? = none,
   // Its true crosses, out of the seedlings that name it as a parent.
   offspring: Tally = Tally {},
+  // Whose readings these would be, if the sample's tray was turned as suspected.
+  likely_identity: Text? = none,
 }
 
 pub fn check(batch: Batch, thresholds: Thresholds = Thresholds {}) -> Report {
-  var panel = Panel(batch)
-  panel.drop_failing(batch, thresholds)
-  panel.drop_mismatching(batch, List.filled_by(batch.samples.size, id => SampleId(id)), thresholds)
-
+  (panel, rotations) = screen(batch, thresholds)
   var findings =
-    List.filled_by(batch.samples.size, id => examine(batch, id, panel.used, thresholds))
+    List.filled_by(batch.samples.size, id => examine(batch, id, panel.used, rotations, thresholds))
+
   review_parents(edit findings, batch, thresholds)
-  Report { findings, panel }
+  for id, label in rotations.moves {
+    if label is some(holder) { findings[holder].likely_identity = batch.samples[id].name }
+  }
+
+  Report { findings, panel, trays: rotations.tests }
 }
 
-fn examine(batch: Batch, id: SampleId, markers: [Marker], thresholds: Thresholds) -> Finding {
-  sample = batch.samples[id]
-  markers_read = markers.count(marker => sample.readings[marker] is :called(_))
-  parents = sample.parents
-    else return Finding { sample: sample.name, verdict: :no_pedigree, markers_read }
+// A turned tray can make good markers look bad, and bad markers can hide a turned tray. So the
+// trays are tested both before and after markers are dropped for mismatching.
+fn screen(batch: Batch, thresholds: Thresholds) -> (Panel, Rotations) {
+  var panel = Panel(batch)
+  panel.drop_failing(batch, thresholds)
+  rotations = find_rotations(batch, panel.used, thresholds)
 
-  evidence = batch.trio(id, parents).evidence(markers)
-  Finding { sample: sample.name, verdict: judge(evidence, thresholds), markers_read, evidence }
+  marker_count = panel.used.size
+  trusted = List
+    .filled_by(batch.samples.size, id => SampleId(id))
+    .filter(id => not rotations.moves.has(id) and not rotations.moves_a_parent_of(batch, id))
+  panel.drop_mismatching(batch, trusted, thresholds)
+  if panel.used.size == marker_count { return (panel, rotations) }
+
+  retested = find_rotations(batch, panel.used, thresholds)
+  (panel, retested)
+}
+
+fn examine(
+  batch: Batch,
+  id: SampleId,
+  markers: [Marker],
+  rotations: Rotations,
+  thresholds: Thresholds,
+) -> Finding {
+  sample = batch.samples[id]
+  evidence = sample.parents.map(parents => batch.trio(id, parents).evidence(markers))
+  verdict: Verdict = if rotations.moves.has(id) {
+    :mix_up(:rotated_tray)
+  } else if rotations.moves_a_parent_of(batch, id) {
+    :undecided(:parent_on_rotated_tray)
+  } else if evidence is some(counts) {
+    judge(counts, thresholds)
+  } else {
+    :no_pedigree
+  }
+
+  markers_read = markers.count(marker => sample.readings[marker] is :called(_))
+  Finding { sample: sample.name, verdict, markers_read, evidence }
 }
 
 // How the seedlings that name a sample as a parent were judged.

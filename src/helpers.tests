@@ -2,6 +2,7 @@
 import ./batch { Batch }
 import ./evidence { Evidence, Trio }
 import ./genotype { Reading }
+import ./tray { TraySize }
 
 // Reads a row such as "AA AG -- _", in which _ is a marker that wasn't run, and "AG*3" is short
 // for "AG AG AG".
@@ -25,8 +26,8 @@ pub fn evidence_of(seedling: Str, mother: Str, father: Str) -> Evidence {
 
 // Builds a batch from labels and rows, with markers named m1, m2 and so on. A label is a name, or a
 // seedling's name, mother and father. The name "s*2" stands for two samples, s1 and s2.
-pub fn batch_of(samples: [(Str, Str)]) -> Batch {
-  var batch = Batch.new(List.filled_by(row(samples[0].1).size, index => "m{index + 1}"))
+pub fn batch_of(samples: [(Str, Str)], tray_size: TraySize = TraySize {}) -> Batch {
+  var batch = Batch.new(List.filled_by(row(samples[0].1).size, index => "m{index + 1}"), tray_size)
   for (label, readings) in samples {
     for name in names_in(label) { batch.add_sample(name, row(readings)) }
   }

@@ -19,6 +19,8 @@ pub data Thresholds {
   max_marker_failures: Percent = 20,
   // or if it mismatches in more than this share of the seedlings that otherwise fit.
   max_marker_mismatches: Percent = 10,
+  // The share of a tray's troubled seedlings that a turn has to mend for the tray to be suspected.
+  min_explained_by_turn: Percent = 50,
 }
 
 // Returns this share of `whole`, rounded down.

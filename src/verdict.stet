@@ -12,6 +12,7 @@ pub type Verdict =
   | no_pedigree  // It's neither a seedling nor a parent.
 
 pub type Suspicion =
+  | rotated_tray
   | not_from_mother  // The stated mother couldn't have borne this seedling.
   // Most of the seedlings that name this sample as their mother rule it out.
   | not_mother_of_seedlings
@@ -19,6 +20,7 @@ pub type Suspicion =
 pub type Doubt =
   | too_few_markers
   | too_few_distinguishing
+  | parent_on_rotated_tray
   | conflicting_markers  // There are too many mismatches to accept, and too few to rule out.
 
 pub fn judge(evidence: Evidence, thresholds: Thresholds) -> Verdict {

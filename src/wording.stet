@@ -14,6 +14,8 @@ pub table verdict_name(verdict: Verdict) -> Str {
 }
 
 pub table reason(verdict: Verdict) -> Str? {
+  :mix_up(:rotated_tray)              => "its tray looks rotated"
+  :undecided(:parent_on_rotated_tray) => "a parent's tray looks rotated"
   :mix_up(:not_from_mother)           => "doesn't fit its mother"
   :mix_up(:not_mother_of_seedlings)   => "most of its seedlings rule it out as their mother"
   :undecided(:too_few_markers)        => "too few markers read in it and its parents"
@@ -26,6 +28,7 @@ pub table reason(verdict: Verdict) -> Str? {
 pub fn notes(finding: Finding) -> Text {
   var parts = List<Text>()
   if reason(finding.verdict) is some(why) { parts.push(why) }
+  if finding.likely_identity is some(name) { parts.push("these may be the readings of {name}") }
   if finding.offspring.out_of > 0 {
     parts.push(
       "true crosses among its seedlings: {finding.offspring.count} of {finding.offspring.out_of}"

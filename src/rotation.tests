@@ -1,0 +1,155 @@
+import ./check { Report, check }
+import ./helpers { batch_of }
+import ./tray { TraySize, Well }
+
+// Two unrelated families, whose seedlings are a1, a2 and so on, and b1, b2 and so on.
+const mother_a = "AA*5 CC*7"
+const father_a = "GG*5 CC*7"
+const cross_a = "AG*5 CC*7"
+const mother_b = "TT*5 AA*7"
+const father_b = "CC*5 AA*7"
+const cross_b = "CT*5 AA*7"
+
+const parents: [(Str, Str)] = [
+  ("MA", mother_a),
+  ("FA", father_a),
+  ("MB", mother_b),
+  ("FB", father_b),
+]
+
+// Each tray lists its wells' labels row by row, with _ for an empty well.
+fn checked(samples: [(Str, Str)], size: Str, trays: [Str]) -> Report {
+  tray_size = TraySize.read(size) else panic("not a size")
+  var batch = batch_of(samples, tray_size)
+  for number, labels in trays {
+    for index, label in labels.words().list() {
+      well = Well { row: index / tray_size.columns, column: index % tray_size.columns }
+      if label != "_" { batch.add_position(label, "T{number + 1}", well) }
+    }
+  }
+
+  check(batch)
+}
+
+fn Report.suspects(self) -> List<Text> {
+  @trays.filter(one => one.is_suspected).map(one => one.tray)
+}
+
+fn Report.verdict(self, sample: Str) -> Verdict {
+  (@findings.first_where(finding => finding.sample == sample) else panic("no such sample")).verdict
+}
+
+test "a turned tray is reported, and its samples keep their labels and their own counts" {
+  samples = parents
+    + [("a*4 MA FA", cross_b), ("b*2 MB FB", cross_a), ("c*2 MB FB", cross_a), ("d MA FA", cross_a)]
+  report = checked(samples, "2x4", ["a1 a2 a3 a4 b1 b2 c1 c2", "d"])
+  expect report.trays == [
+    TrayTest { tray: "T1", turn: :half, compared: 8, troubled: 8, better: 8, is_suspected: true },
+    TrayTest { tray: "T2", turn: :half },
+  ]
+
+  first = report.findings[4]
+  expect first.sample == "a1" and first.verdict == :mix_up(:rotated_tray)
+  expect first.likely_identity == "c2" and first.evidence?.against_mother.count == 12
+  expect report.verdict("d") == :true_cross and report.verdict("MB") == :parent
+}
+
+test "a seedling that only got its sibling's readings is suspected too" {
+  samples = parents + [("a*2 MA FA", cross_b), ("b*2 MB FB", cross_a), ("c*4 MA FA", cross_a)]
+  report = checked(samples, "2x4", ["a1 a2 c1 c2 c3 c4 b1 b2"])
+  expect report.verdict("c1") == :mix_up(:rotated_tray)
+}
+
+test "a correct tray, a swapped pair or a tray of strays isn't a rotation" {
+  (first, rest, last) = each(
+    (cross_a, cross_a, cross_b),
+    (cross_b, cross_a, cross_a),
+    ("AT*5 CC*7", "AT*5 CC*7", cross_b),
+  )
+  samples = parents + [("a MA FA", first), ("c*6 MA FA", rest), ("b MB FB", last)]
+  expect checked(samples, "2x4", ["a c1 c2 c3 c4 c5 c6 b"]).suspects() == []
+}
+
+test "a turn has to mend more than it breaks" {
+  samples = parents
+    + [("a*2 MA FA", cross_b), ("b*2 MB FB", cross_a), ("c MA FA", cross_a), ("d MB FB", cross_b)]
+  report = checked(samples, "2x3", ["a1 a2 c d b1 b2"])
+  expect report.trays
+    == [TrayTest { tray: "T1", turn: :half, compared: 6, troubled: 4, better: 4, worse: 2 }]
+}
+
+test "a turn has to explain half of the trouble" {
+  samples = parents + [("a*2 MA FA", cross_b), ("b*2 MB FB", cross_a), ("x*6 MA FA", "TT*12")]
+  expect checked(samples, "1x8", ["a1 a2 x1 x2 x3 x4 b1 b2"]).suspects() == ["T1"]
+  expect checked(samples, "1x10", ["a1 a2 x1 x2 x3 x4 x5 x6 b1 b2"]).suspects() == []
+}
+
+test "parents that swapped places with their own seedlings give the turn away" {
+  samples = [
+    ("MA", cross_a),
+    ("FA", cross_a),
+    ("a*4 MA FA", cross_a),
+    ("y MA FA", father_a),
+    ("z MA FA", mother_a),
+  ]
+  report = checked(samples, "2x4", ["MA FA a1 a2 a3 a4 y z"])
+  expect report.suspects() == ["T1"] and report.findings[0].likely_identity == "z"
+}
+
+test "a turned tray of parents holds their seedlings, and isn't blamed on the seedlings' tray" {
+  samples = [
+    ("MA", mother_b),
+    ("FA", father_b),
+    ("MB", mother_a),
+    ("FB", father_a),
+    ("a*4 MA FA", cross_a),
+    ("b*4 MB FB", cross_b),
+  ]
+  report = checked(samples, "1x4", ["a1 a2 b1 b2", "a3 a4 b3 b4", "MA FA FB MB"])
+  expect report.suspects() == ["T3"]
+  expect report.verdict("FA") == :mix_up(:rotated_tray)
+  expect report.verdict("a1") == :undecided(:parent_on_rotated_tray)
+}
+
+test "a second turned tray is found once the parents' turn is assumed" {
+  samples = [
+    ("MA", cross_a),
+    ("FA", cross_a),
+    ("MB", mother_b),
+    ("FB", father_b),
+    ("a*4 MA FA", cross_a),
+    ("y MA FA", father_a),
+    ("z MA FA", mother_a),
+    ("c*2 MA FA", cross_b),
+    ("b*2 MB FB", cross_a),
+  ]
+  report = checked(samples, "2x4", ["c1 c2 _ _ _ _ b1 b2", "MA FA a1 a2 a3 a4 y z"])
+  expect report.suspects() == ["T1", "T2"]
+}
+
+test "a sample across from an empty well has no likely identity" {
+  samples = parents + [("a*2 MA FA", cross_b), ("b*2 MB FB", cross_a), ("c MA FA", "--*12")]
+  report = checked(samples, "2x3", ["c a1 a2 b1 b2 _"])
+  expect report.verdict("c") == :mix_up(:rotated_tray)
+    and report.findings[8].likely_identity is none
+}
+
+test "a square tray may have had a quarter turn, which leaves its middle well alone" {
+  samples = parents
+    + [("a*2 MA FA", cross_b), ("b*2 MB FB", cross_a), ("c MA FA", cross_a), ("d*4 MB FB", cross_b)]
+  report = checked(samples, "3x3", ["a1 a2 b1 d1 c b2 d2 d3 d4"])
+  expect report.suspects() == ["T1"] and report.trays[0].turn == :clockwise
+  expect report.verdict("c") == :true_cross and report.findings[6].likely_identity == "a1"
+}
+
+test "a turned tray doesn't cost the markers that expose it" {
+  samples = [
+    ("M", mother_a),
+    ("F", father_a),
+    ("G", "GG*5 TT*2 CC*5"),
+    ("a*4 M F", "AG*5 CT*2 CC*5"),
+    ("b*4 M G", cross_a),
+  ]
+  report = checked(samples, "2x4", ["a1 a2 a3 a4 b1 b2 b3 b4"])
+  expect report.suspects() == ["T1"] and report.panel.dropped == []
+}
