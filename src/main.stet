@@ -26,9 +26,13 @@ data Options {
   max_marker_failures: Percent = defaults.max_marker_failures,
   // percent of seedlings that a marker may mismatch in
   max_marker_mismatches: Percent = defaults.max_marker_mismatches,
+  // percent of a tray's troubled seedlings that a rotation has to mend
+  min_explained_by_turn: Percent = defaults.min_explained_by_turn,
 }
 
-Options is cli.Cli { readings as "READINGS", samples as "SAMPLES" }
+Options is cli.Cli {
+  readings as "READINGS", samples as "SAMPLES", tray_size as "--tray-size ROWSxCOLUMNS"
+}
 
 fn Options.thresholds(self) -> Thresholds {
   Thresholds {
@@ -38,6 +42,7 @@ fn Options.thresholds(self) -> Thresholds {
     min_samples: @min_samples,
     max_marker_failures: @max_marker_failures,
     max_marker_mismatches: @max_marker_mismatches,
+    min_explained_by_turn: @min_explained_by_turn,
   }
 }
 

@@ -36,6 +36,8 @@ test "the report has a line for each sample" with scenarios {
 
       Markers: 12 of 12 used
 
+      Trays: no positions were given, so none was tested
+
       sample verdict read not mother not self not cross cross only self only notes
       M parent 12 true crosses among its seedlings: 1 of 4
       F parent 12 true crosses among its seedlings: 1 of 4
@@ -67,6 +69,30 @@ test "the report says why a marker was dropped" with scenarios {
         m3  dropped: failed in 1 of 6 samples
         m6  dropped: mismatched in 1 of 3 seedlings that otherwise fit
       """)
+  })
+}
+
+test "the report says what each tray's test found" with scenarios {
+  with_tool(() => {
+    write_file(
+      "trays.csv",
+      """
+        sample,mother,father,tray,well
+        a,,,T1,A1
+        F,M,a,T1,A2
+        M,,,T2,A1
+        """,
+    )
+    command = "readings.csv trays.csv --tray-size 1x2"
+    expect run_command(command).stdout.contains("""
+      Trays: 2 of size 1x2
+        T1  no rotation found: with a half turn, 1 of 1 seedlings fit better and 0 worse
+        T2  not tested: no seedling could be judged both ways
+      """)
+
+    output = run_command("{command} --min-samples 1 --min-explained-by-turn 100").stdout
+    expect output.contains("T1  LOOKS ROTATED: with a half turn")
+    expect output.contains("its tray looks rotated; these may be the readings of a\n")
   })
 }
 

@@ -5,7 +5,12 @@ import ./check { Finding, Report }
 import ./wording
 
 pub fn render(batch: Batch, report: Report) -> Text {
-  [verdict_totals(report), marker_summary(batch, report), sample_table(report)].join("\n")
+  [
+    verdict_totals(report),
+    marker_summary(batch, report),
+    tray_summary(batch, report),
+    sample_table(report),
+  ].join("\n")
 }
 
 fn verdict_totals(report: Report) -> Text {
@@ -27,6 +32,15 @@ fn marker_summary(batch: Batch, report: Report) -> Text {
     report.panel.dropped.map(dropped => ["", dropped.marker, wording.flaw(dropped)])
   "Markers: {report.panel.used.size} of {batch.marker_names.size} used\n"
     + unicode.format_table(rows, [])
+}
+
+fn tray_summary(batch: Batch, report: Report) -> Text {
+  if report.trays.is_empty() {
+    return "Trays: no positions were given, so none was tested\n"
+  }
+
+  rows: List<List<Text>> = report.trays.map(tested => ["", tested.tray, wording.rotation(tested)])
+  "Trays: {report.trays.size} of size {batch.tray_size}\n" + unicode.format_table(rows, [])
 }
 
 const headings: List<Text> = [

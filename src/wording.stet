@@ -1,6 +1,8 @@
 // Puts findings into words, for every report that a person reads.
 import ./check { Finding }
+import ./rotation { TrayTest }
 import ./screening { DroppedMarker }
+import ./tray { Turn }
 import ./verdict { Verdict }
 
 pub table verdict_name(verdict: Verdict) -> Str {
@@ -44,4 +46,18 @@ pub fn flaw(dropped: DroppedMarker) -> Text {
     :often_fails => "dropped: failed in {share} samples"
     :often_mismatches => "dropped: mismatched in {share} seedlings that otherwise fit"
   }
+}
+
+pub fn rotation(tested: TrayTest) -> Text {
+  if tested.compared == 0 { return "not tested: no seedling could be judged both ways" }
+
+  conclusion = if tested.is_suspected { "LOOKS ROTATED" } else { "no rotation found" }
+  "{conclusion}: with {turn_name(tested.turn)}, {tested.better} of {tested.compared} seedlings "
+    + "fit better and {tested.worse} worse"
+}
+
+table turn_name(turn: Turn) -> Str {
+  :half             => "a half turn"
+  :clockwise        => "a quarter turn clockwise"
+  :counterclockwise => "a quarter turn counterclockwise"
 }
