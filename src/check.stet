@@ -1,6 +1,8 @@
 // The library's entry point, which gives every sample in a batch its verdict.
+import ./alternatives { Alternatives, Cross }
 import ./batch { Batch, SampleId }
 import ./evidence { Evidence, Marker, Tally }
+import ./follow_up { FollowUp, plan_follow_up }
 import ./rotation { Rotations, TrayTest, find_rotations }
 import ./screening { Panel }
 import ./thresholds { Thresholds }
@@ -22,6 +24,10 @@ pub data Finding {
   evidence: Evidence? = none,
   // Its true crosses, out of the seedlings that name it as a parent.
   offspring: Tally = Tally {},
+  // What to run next, for a seedling whose own readings leave it undecided.
+  follow_up: FollowUp? = none,
+  // Other crosses in the batch that would explain a stray or a mix-up.
+  also_fits: List<Cross> = [],
   // Whose readings these would be, if the sample's tray was turned as suspected.
   likely_identity: Text? = none,
 }
@@ -31,6 +37,7 @@ pub fn check(batch: Batch, thresholds: Thresholds = Thresholds {}) -> Report {
   var findings =
     List.filled_by(batch.samples.size, id => examine(batch, id, panel.used, rotations, thresholds))
 
+  explain_misfits(edit findings, batch, Alternatives(batch, panel.used, rotations, thresholds))
   review_parents(edit findings, batch, thresholds)
   for id, label in rotations.moves {
     if label is some(holder) { findings[holder].likely_identity = batch.samples[id].name }
@@ -77,7 +84,24 @@ fn examine(
   }
 
   markers_read = markers.count(marker => sample.readings[marker] is :called(_))
-  Finding { sample: sample.name, verdict, markers_read, evidence }
+  var finding = Finding { sample: sample.name, verdict, markers_read, evidence }
+  if verdict is :undecided(doubt)
+      and doubt != :parent_on_rotated_tray
+      and sample.parents is some(parents) {
+    finding.follow_up =
+      plan_follow_up(batch.trio(id, parents), markers, batch.marker_names, thresholds)
+  }
+
+  finding
+}
+
+fn explain_misfits(edit findings: [Finding], batch: Batch, alternatives: Alternatives) {
+  for id, sample in batch.samples {
+    parents = sample.parents else continue
+    explanation = alternatives.explain(id, parents, findings[id].verdict)
+    findings[id].verdict = explanation.verdict
+    findings[id].also_fits = explanation.also_fits
+  }
 }
 
 // How the seedlings that name a sample as a parent were judged.

@@ -43,8 +43,8 @@ test "the report has a line for each sample" with scenarios {
       F parent 12 true crosses among its seedlings: 1 of 4
       a true cross 12 0/12 5/12 0/12 5/5 0/5
       b self-pollination 12 0/12 0/12 5/12 0/5 5/5
-      c undecided 9 0/9 2/9 0/9 2/2 0/2 too few markers read in it and its parents
-      d undecided 12 0/12 6/12 1/12 5/5 0/5 too many mismatches to accept, too few to rule out
+      c undecided 9 0/9 2/9 0/9 2/2 0/2 too few markers read in it and its parents; to settle it, run m3
+      d undecided 12 0/12 6/12 1/12 5/5 0/5 too many mismatches to accept, too few to rule out; repeat m6
       """
   })
 }

@@ -13,7 +13,8 @@ pub type Verdict =
 
 pub type Suspicion =
   | rotated_tray
-  | not_from_mother  // The stated mother couldn't have borne this seedling.
+  | not_from_mother     // The stated mother couldn't have borne this seedling.
+  | fits_another_cross  // She could have, but another cross in the batch explains it better.
   // Most of the seedlings that name this sample as their mother rule it out.
   | not_mother_of_seedlings
 

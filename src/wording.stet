@@ -1,5 +1,6 @@
 // Puts findings into words, for every report that a person reads.
 import ./check { Finding }
+import ./follow_up { FollowUp }
 import ./rotation { TrayTest }
 import ./screening { DroppedMarker }
 import ./tray { Turn }
@@ -19,6 +20,7 @@ pub table reason(verdict: Verdict) -> Str? {
   :mix_up(:rotated_tray)              => "its tray looks rotated"
   :undecided(:parent_on_rotated_tray) => "a parent's tray looks rotated"
   :mix_up(:not_from_mother)           => "doesn't fit its mother"
+  :mix_up(:fits_another_cross)        => "belongs with another family"
   :mix_up(:not_mother_of_seedlings)   => "most of its seedlings rule it out as their mother"
   :undecided(:too_few_markers)        => "too few markers read in it and its parents"
   :undecided(:too_few_distinguishing) => "too few markers tell a cross from a self"
@@ -31,6 +33,12 @@ pub fn notes(finding: Finding) -> Text {
   var parts = List<Text>()
   if reason(finding.verdict) is some(why) { parts.push(why) }
   if finding.likely_identity is some(name) { parts.push("these may be the readings of {name}") }
+  if not finding.also_fits.is_empty() {
+    crosses = finding.also_fits.map(cross => "{cross.mother} x {cross.father}")
+    parts.push("fits {crosses.join(", ")}")
+  }
+
+  if finding.follow_up is some(plan) { parts.push(advice(plan)) }
   if finding.offspring.out_of > 0 {
     parts.push(
       "true crosses among its seedlings: {finding.offspring.count} of {finding.offspring.out_of}"
@@ -38,6 +46,17 @@ pub fn notes(finding: Finding) -> Text {
   }
 
   parts.join("; ")
+}
+
+fn advice(plan: FollowUp) -> Text {
+  var steps = List<Text>()
+  if not plan.repeat_markers.is_empty() { steps.push("repeat {plan.repeat_markers.join(", ")}") }
+  if not plan.extra_markers.is_empty() {
+    promise = if plan.would_settle { "to settle it" } else { "for a chance to settle it" }
+    steps.push("{promise}, run {plan.extra_markers.join(", ")}")
+  }
+
+  if steps.is_empty() { "read more markers in it and its parents" } else { steps.join("; ") }
 }
 
 pub fn flaw(dropped: DroppedMarker) -> Text {

@@ -1,0 +1,78 @@
+import ./check { check }
+import ./helpers { batch_of }
+
+fn follow_up(seedling: Str, mother: Str, father: Str) -> FollowUp? {
+  check(batch_of([("s M F", seedling), ("M", mother), ("F", father)])).findings[0].follow_up
+}
+
+test "just enough markers are named, at which the parents share no letter" {
+  expect follow_up("CC*10 _*3 -- _*2", "CC*10 AA*6", "CC*10 AA AG GG GG CT GG")
+    == FollowUp { extra_markers: ["m13", "m14", "m15"], would_settle: true }
+  expect follow_up("CC*10 AG*2 _*3", "CC*10 AA*5", "CC*10 GG*5")
+    == FollowUp { extra_markers: ["m13"], would_settle: true }
+}
+
+test "other markers make up the number, for a seedling with too few" {
+  expect follow_up("CC*5 AG*3 _*5", "CC*5 AA*8", "CC*5 GG*3 AA*4 GG")
+    == FollowUp { extra_markers: ["m13", "m9"], would_settle: true }
+}
+
+test "markers at which the parents share a letter only might settle it" {
+  expect follow_up("CC*10 _*5", "CC*10 AA*5", "CC*10 AA AG AG GG --")
+    == FollowUp { extra_markers: ["m14", "m12", "m13"], would_settle: false }
+}
+
+test "nothing is named if the parents are alike at every spare marker" {
+  expect follow_up("CC*10 _*3", "CC*10 AG*3", "CC*10 GA*3") == FollowUp {}
+}
+
+test "a mismatch is worth repeating, and enough extra markers would excuse it" {
+  expect follow_up("AG*5 CT CC*26 _*5", "AA*5 CC*32", "GG*5 CC*32")
+    == FollowUp { extra_markers: ["m33", "m34"], would_settle: true, repeat_markers: ["m6"] }
+}
+
+test "a dropped marker is never named" {
+  batch = batch_of([("s*5 M F", "CC*10 -- _*3"), ("M", "CC*10 AA*4"), ("F", "CC*10 GG*4")])
+  expect check(batch).findings[0].follow_up?.extra_markers == ["m12", "m13", "m14"]
+}
+
+test "a seedling that's settled needs no follow-up" {
+  expect follow_up("CC*10 AG*3 _", "CC*10 AA*4", "CC*10 GG*4") is none
+}
+
+table Pair | letters: Str {
+  aa       | "AA"
+  ag       | "AG"
+  gg       | "GG"
+  cc       | "CC"
+}
+
+// One marker of a family, with which of each parent's two letters the seedling got.
+data Locus { mother: Pair, father: Pair, from_egg: Bool, from_pollen: Bool, is_read: Bool }
+
+fn Locus.seedling(self, is_self: Bool) -> Text {
+  pollen_parent = if is_self { @mother } else { @father }
+  "{Char(@mother.letters[Int(@from_egg)])}{Char(pollen_parent.letters[Int(@from_pollen)])}"
+}
+
+test "markers that are said to settle a seedling do, whichever letters it inherited" (
+  loci: [Locus; 12],
+  is_self: Bool,
+) {
+  thresholds = Thresholds { min_markers: 8, min_distinguishing: 4, error_allowance: each(0, 20) }
+  mother = loci.map(locus => locus.mother.letters).join(" ")
+  father = loci.map(locus => locus.father.letters).join(" ")
+  var cells: List<Text> =
+    loci.map(locus => if locus.is_read { locus.seedling(is_self) } else { "_" })
+
+  before = check(batch_of([("s M F", cells.join(" ")), ("M", mother), ("F", father)]), thresholds)
+  plan = before.findings[0].follow_up else return
+  if not plan.would_settle { return }
+
+  for index, locus in loci {
+    if plan.extra_markers.has("m{index + 1}") { cells[index] = locus.seedling(is_self) }
+  }
+
+  after = check(batch_of([("s M F", cells.join(" ")), ("M", mother), ("F", father)]), thresholds)
+  expect after.findings[0].verdict == if is_self { :self_pollination } else { :true_cross }
+}
