@@ -6,6 +6,7 @@ import io
 import system
 import ./batch { Batch }
 import ./check { check }
+import ./csv_report
 import ./sheets
 import ./text_report
 import ./thresholds { Minimum, Percent, Thresholds }
@@ -17,6 +18,7 @@ const defaults = Thresholds {}
 data Options {
   readings: cli.File,  // a CSV file with a row for each sample and a column for each marker
   samples: cli.File,  // a CSV file with the columns sample, mother, father, tray and well
+  csv: Bool,  // print only the samples, as CSV
   tray_size: TraySize = TraySize {},  // rows and columns of each tray
   min_markers: Minimum = defaults.min_markers,  // markers to compare for any verdict
   min_distinguishing: Minimum = defaults.min_distinguishing,  // markers that rule an origin out
@@ -72,7 +74,8 @@ fn main() -> u8 {
   }
 
   report = check(batch, options.thresholds())
-  io.write_stdout(text_report.render(batch, report)) catch e {
+  output = if options.csv { csv_report.render(report) } else { text_report.render(batch, report) }
+  io.write_stdout(output) catch e {
     return io.report(3, "truecross: the report is incomplete: {e}")
   }
 

@@ -49,6 +49,24 @@ test "the report has a line for each sample" with scenarios {
   })
 }
 
+test "the samples can be printed as CSV" with scenarios {
+  with_tool(() => {
+    lines = run_command("readings.csv samples.csv --csv").stdout.lines().map(line => Text(line))
+    expect lines.size == 7 and lines[0].starts_with("sample,verdict,markers_read,not_mother,")
+    expect lines[1] == "M,parent,12,,,,,,,,,,,true crosses among its seedlings: 1 of 4"
+    expect lines[3] == "a,true cross,12,0,12,5,12,0,12,5,5,0,5,"
+  })
+}
+
+test "a sample's name can't run as a formula, or control the terminal" with scenarios {
+  with_tool(() => {
+    write_file("odd.csv", "sample,m1\n=1+1,AA\nx\u{1b}[2J,AA\n")
+    write_file("none.csv", "sample,mother,father\n")
+    expect run_command("odd.csv none.csv --csv").stdout.contains("'=1+1")
+    expect not run_command("odd.csv none.csv").stdout.contains("\u{1b}")
+  })
+}
+
 test "the thresholds can be set" with scenarios {
   with_tool(() => {
     expect verdict_line("--min-markers 13", "a").contains("undecided")
