@@ -1,7 +1,7 @@
 // Looks in the batch for other origins that would explain a seedling that doesn't fit its own.
 import ./batch { Batch, Parents, SampleId }
 import ./evidence { Marker }
-import ./rotation { Rotations }
+import ./rotation { Rotations, moves_a_parent }
 import ./thresholds { Thresholds }
 import ./verdict { Verdict, judge }
 
@@ -30,7 +30,7 @@ pub fn Alternatives.new(
   for id, sample in batch.samples {
     if sample.parents is some(parents) {
       plants.extend([parents.mother, parents.father])
-      if not rotations.moves_a_parent_of(batch, id) { crosses.add(parents) }
+      if not moves_a_parent(rotations.moves, sample) { crosses.add(parents) }
     } else {
       plants.add(id)
     }

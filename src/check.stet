@@ -3,7 +3,7 @@ import ./alternatives { Alternatives, Cross }
 import ./batch { Batch, SampleId }
 import ./evidence { Evidence, Marker, Tally }
 import ./follow_up { FollowUp, plan_follow_up }
-import ./rotation { Rotations, TrayTest, find_rotations }
+import ./rotation { Rotations, TrayTest, find_rotations, moves_a_parent }
 import ./screening { Panel }
 import ./thresholds { Thresholds }
 import ./verdict { Verdict, judge }
@@ -56,7 +56,9 @@ fn screen(batch: Batch, thresholds: Thresholds) -> (Panel, Rotations) {
   marker_count = panel.used.size
   trusted = List
     .filled_by(batch.samples.size, id => SampleId(id))
-    .filter(id => not rotations.moves.has(id) and not rotations.moves_a_parent_of(batch, id))
+    .filter(
+      id => not rotations.moves.has(id) and not moves_a_parent(rotations.moves, batch.samples[id])
+    )
   panel.drop_mismatching(batch, trusted, thresholds)
   if panel.used.size == marker_count { return (panel, rotations) }
 
@@ -75,7 +77,7 @@ fn examine(
   evidence = sample.parents.map(parents => batch.trio(id, parents).evidence(markers))
   verdict: Verdict = if rotations.moves.has(id) {
     :mix_up(:rotated_tray)
-  } else if rotations.moves_a_parent_of(batch, id) {
+  } else if moves_a_parent(rotations.moves, sample) {
     :undecided(:parent_on_rotated_tray)
   } else if evidence is some(counts) {
     judge(counts, thresholds)

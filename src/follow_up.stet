@@ -2,7 +2,7 @@
 import ./evidence { Evidence, Marker, Trio }
 import ./genotype { Genotype }
 import ./thresholds { Thresholds }
-import ./verdict { Verdict, judge, likeliest_origins }
+import ./verdict { Origins, Verdict, judge, likeliest_origins }
 
 pub data FollowUp {
   // Markers that were read in both parents and not in the seedling, the most telling first.
@@ -10,7 +10,7 @@ pub data FollowUp {
   // Whether reading those is sure to settle it, if it came from whichever of the cross and selfing
   // fits it best so far, or from either if they tie. Otherwise they only might.
   would_settle: Bool = false,
-  // Markers at which it mismatches that origin, and may have been misread.
+  // Markers at which it mismatches that origin or its mother, and may have been misread.
   repeat_markers: List<Text> = [],
 }
 
@@ -26,9 +26,8 @@ pub fn plan_follow_up(
   if origins.cross { targets.push(:cross) }
   if origins.selfing { targets.push(:selfing) }
 
-  repeat_markers = markers
-    .filter(marker => not targets.is_empty() and origins.explain(trio, marker) == false)
-    .map(marker => names[marker])
+  repeat_markers =
+    markers.filter(marker => is_disputed(trio, marker, origins)).map(marker => names[marker])
 
   spares = markers.filter_map(marker => spare(trio, marker)).sorted_by(one => Int(one.power()))
   if count_needed(evidence, spares, targets, thresholds) is some(needed) {
@@ -38,6 +37,13 @@ pub fn plan_follow_up(
 
   hopeful = spares.filter(one => one.power() != :never_tells)
   FollowUp { extra_markers: hopeful.map(one => names[one.marker]), repeat_markers }
+}
+
+fn is_disputed(trio: Trio, marker: Marker, origins: Origins) -> Bool {
+  :called(child) = trio.seedling[marker] else return false
+  :called(mother) = trio.mother[marker] else return false
+  not child.shares_a_letter_with(mother)
+    or (not origins.is_empty() and origins.explain(trio, marker) == false)
 }
 
 // An origin that the extra markers have to be able to confirm.

@@ -31,6 +31,10 @@ test "a mismatch is worth repeating, and enough extra markers would excuse it" {
     == FollowUp { extra_markers: ["m33", "m34"], would_settle: true, repeat_markers: ["m6"] }
 }
 
+test "between stray pollen and a mix-up, the mismatch with the mother is worth repeating" {
+  expect follow_up("AT*5 TT CC*6", "AA*5 CC*7", "GG*5 CC*7") == FollowUp { repeat_markers: ["m6"] }
+}
+
 test "a dropped marker is never named" {
   batch = batch_of([("s*5 M F", "CC*10 -- _*3"), ("M", "CC*10 AA*4"), ("F", "CC*10 GG*4")])
   expect check(batch).findings[0].follow_up?.extra_markers == ["m12", "m13", "m14"]

@@ -2,7 +2,7 @@
 //
 // A test judges the seedlings twice: once as they're labeled, and once with each of the tray's
 // samples given the readings from the well that it would have ended up in.
-import ./batch { Batch, Parents, SampleId }
+import ./batch { Batch, Parents, Sample, SampleId }
 import ./evidence { Marker }
 import ./thresholds { Thresholds }
 import ./tray { Turn }
@@ -58,9 +58,8 @@ pub fn find_rotations(batch: Batch, markers: [Marker], thresholds: Thresholds) -
 }
 
 // Whether a seedling would be compared with the wrong readings for one of its parents.
-pub fn Rotations.moves_a_parent_of(self, batch: Batch, id: SampleId) -> Bool {
-  batch.samples[id].parents is some(parents)
-    and (@moves.has(parents.mother) or @moves.has(parents.father))
+pub fn moves_a_parent(moves: Moves, sample: Sample) -> Bool {
+  sample.parents is some(parents) and (moves.has(parents.mother) or moves.has(parents.father))
 }
 
 data Search {
@@ -109,16 +108,29 @@ fn Search.try_turn(self, tray: Str, turn: Turn) -> TrayTest {
     before = @fit(id, Map()) else continue
     after = @fit(id, trial) else continue
     outcome.compared += 1
-    if Int(after) > Int(before) { outcome.better += 1 }
-    if Int(after) < Int(before) { outcome.worse += 1 }
-
-    // A seedling elsewhere that mismatches either way may be on another turned tray, so it doesn't
-    // count against this one.
-    if Int(after) > Int(before) or (before == :mismatch and trial.has(id)) { outcome.troubled += 1 }
+    if is_telling(before, after, trial, id, @batch.samples[id]) { outcome.add(before, after) }
   }
 
   outcome.is_suspected = outcome.explains_trouble(@thresholds)
   outcome
+}
+
+// Whether a seedling's two fits say anything about the turn.
+fn is_telling(before: Fit, after: Fit, trial: Moves, id: SampleId, sample: Sample) -> Bool {
+  if before == :confirmed or after == :confirmed { return true }
+
+  // A seedling elsewhere may be on another turned tray.
+  if not trial.has(id) { return false }
+
+  // Two hybrids in the parents' place would fit any of their siblings. So a turn that moves a
+  // seedling's parent gets no credit for anything short of confirming it.
+  Int(after) <= Int(before) or not moves_a_parent(trial, sample)
+}
+
+fn TrayTest.add(edit self, before: Fit, after: Fit) {
+  if Int(after) > Int(before) { @better += 1 }
+  if Int(after) < Int(before) { @worse += 1 }
+  if Int(after) > Int(before) or before is :ruled_out | :conflicting { @troubled += 1 }
 }
 
 // Turning a correctly placed tray also mends a few seedlings by chance, but breaks as many.
@@ -142,7 +154,7 @@ fn Search.moves_of(self, tray: Str, turn: Turn) -> Moves {
 
 // From worst to best. A parent that has its own seedling's readings makes a family unclear, with
 // no mismatch at all, so the test has to see that step too.
-type Fit = mismatch | unclear | confirmed
+type Fit = ruled_out | conflicting | unclear | confirmed
 
 // Returns none if the sample isn't a seedling, or has too few readings to judge.
 fn Search.fit(self, id: SampleId, trial: Moves) -> Fit? {
@@ -163,6 +175,7 @@ fn Search.label(self, id: SampleId, trial: Moves) -> SampleId? {
 table fit_of(verdict: Verdict) -> Fit? {
   :true_cross or :self_pollination    => :confirmed
   :undecided(:too_few_distinguishing) => :unclear
-  :undecided(:conflicting_markers) or :stray_pollen or :mix_up(_) => :mismatch
+  :undecided(:conflicting_markers)    => :conflicting
+  :stray_pollen or :mix_up(_) or :undecided(:stray_or_mix_up) => :ruled_out
   _                                   => none
 }

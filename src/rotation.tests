@@ -153,3 +153,33 @@ test "a turned tray doesn't cost the markers that expose it" {
   report = checked(samples, "2x4", ["a1 a2 a3 a4 b1 b2 b3 b4"])
   expect report.suspects() == ["T1"] and report.panel.dropped == []
 }
+
+test "a turn is found though a misread parent leaves a mismatch in every seedling" {
+  samples = [
+    ("MA", mother_a),
+    ("FA", "GG*5 CC*6 TT"),
+    ("MB", mother_b),
+    ("FB", "CC*5 AA*6 GG"),
+    ("a*4 MA FA", cross_b),
+    ("b*4 MB FB", cross_a),
+  ]
+  expect checked(samples, "2x4", ["a1 a2 a3 a4 b1 b2 b3 b4"]).suspects() == ["T1"]
+}
+
+test "a wrong father isn't blamed on a turn that would put two seedlings in the parents' place" {
+  samples = [("MA", mother_a), ("FA", father_b), ("a*10 MA FA", cross_a)]
+  report = checked(samples, "2x6", ["MA FA a1 a2 a3 a4 a5 a6 a7 a8 a9 a10"])
+  expect report.suspects() == [] and report.verdict("a1") == :stray_pollen
+}
+
+test "strays aren't mended by a turn that only puts their mother in doubt" {
+  samples = [
+    ("MA", mother_a),
+    ("FA", father_a),
+    ("MB", "AA*5 CC*6 TT"),
+    ("FB", "GG*5 CC*6 TT"),
+    ("a*4 MA FA", "AT*5 CC*7"),
+    ("b*4 MB FB", "AT*5 CC*6 TT"),
+  ]
+  expect checked(samples, "2x4", ["a1 a2 a3 a4 b1 b2 b3 b4"]).suspects() == []
+}

@@ -23,16 +23,22 @@ pub type Doubt =
   | too_few_distinguishing
   | parent_on_rotated_tray
   | conflicting_markers  // There are too many mismatches to accept, and too few to rule out.
+  // It's neither the cross nor a self, and whether it fits the mother is unclear.
+  | stray_or_mix_up
 
 pub fn judge(evidence: Evidence, thresholds: Thresholds) -> Verdict {
   if evidence.against_mother.out_of < thresholds.min_markers { return :undecided(:too_few_markers) }
   if is_decisive(evidence.against_mother, thresholds) { return :mix_up(:not_from_mother) }
-  if not is_excused(evidence.against_mother, thresholds) { return :undecided(:conflicting_markers) }
-  if evidence.against_cross.out_of < thresholds.min_markers { return :undecided(:too_few_markers) }
 
   could_be_cross = not rules_out_cross(evidence, thresholds)
   could_be_self = not rules_out_self(evidence, thresholds)
-  if not could_be_cross and not could_be_self { return :stray_pollen }
+  is_neither = not could_be_cross and not could_be_self
+  if not is_excused(evidence.against_mother, thresholds) {
+    return :undecided(if is_neither { :stray_or_mix_up } else { :conflicting_markers })
+  }
+
+  if evidence.against_cross.out_of < thresholds.min_markers { return :undecided(:too_few_markers) }
+  if is_neither { return :stray_pollen }
 
   fits_cross = could_be_cross and is_excused(evidence.against_cross, thresholds)
   fits_self = could_be_self and is_excused(evidence.against_self, thresholds)
@@ -81,7 +87,7 @@ fn rules_out_self(evidence: Evidence, thresholds: Thresholds) -> Bool {
 }
 
 // Whether reading errors could account for the whole tally.
-pub fn is_excused(tally: Tally, thresholds: Thresholds) -> Bool { surplus(tally, thresholds) <= 0 }
+fn is_excused(tally: Tally, thresholds: Thresholds) -> Bool { surplus(tally, thresholds) <= 0 }
 
 fn is_decisive(tally: Tally, thresholds: Thresholds) -> Bool {
   surplus(tally, thresholds) >= thresholds.min_distinguishing

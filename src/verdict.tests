@@ -40,6 +40,10 @@ test "a mismatch or two neither accepts nor condemns" {
     == :undecided(:conflicting_markers)
 }
 
+test "a stray that mismatches its mother once may be a mix-up" {
+  expect in_small_family("AT*5 TT CC*6") == :undecided(:stray_or_mix_up)
+}
+
 test "three mismatches in a hundred are put down to reading errors" {
   (mother, father) = ("AA*40 CC*60", "GG*40 CC*60")
   expect verdict_of("AG*40 CT*3 CC*57", mother, father) == :true_cross

@@ -25,6 +25,7 @@ pub table reason(verdict: Verdict) -> Str? {
   :undecided(:too_few_markers)        => "too few markers read in it and its parents"
   :undecided(:too_few_distinguishing) => "too few markers tell a cross from a self"
   :undecided(:conflicting_markers)    => "too many mismatches to accept, too few to rule out"
+  :undecided(:stray_or_mix_up)        => "not the cross or a self, but stray pollen or a mix-up"
   :true_cross or :self_pollination or :stray_pollen or :parent or :no_pedigree => none
 }
 
