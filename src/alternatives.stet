@@ -45,13 +45,14 @@ pub fn Alternatives.new(
 // the pollen.
 pub fn Alternatives.explain(self, id: SampleId, stated: Parents, verdict: Verdict) -> Explanation {
   claim result.verdict == verdict
-    or (verdict == :stray_pollen and result.verdict == :mix_up(:fits_another_cross))
+    or (verdict is :stray_pollen | :undecided(:stray_or_mix_up)
+      and result.verdict == :mix_up(:fits_another_cross))
 
   if verdict == :mix_up(:not_from_mother) {
     return Explanation { verdict, also_fits: @fitting(id, stated, @crosses) }
   }
 
-  if verdict != :stray_pollen { return Explanation { verdict } }
+  if verdict is not :stray_pollen | :undecided(:stray_or_mix_up) { return Explanation { verdict } }
 
   pollinations = @pollen_sources.map(father => Parents { mother: stated.mother, father })
   same_mother = @fitting(id, stated, pollinations)

@@ -35,6 +35,12 @@ test "a sample from another family is a mix-up, though it fits the mother by cha
     == Explanation { verdict: :mix_up(:fits_another_cross), also_fits: [cross("P", "Q")] }
 }
 
+test "another cross settles a doubt between stray pollen and a mix-up" {
+  relatives = [("P", "AA*5 TT CC*6"), ("Q", "CC*5 TT CC*6"), ("t P Q", "AC*5 TT CC*6")]
+  expect explanation(plants + relatives + [("s M F", "AC*5 TT CC*6")])
+    == Explanation { verdict: :mix_up(:fits_another_cross), also_fits: [cross("P", "Q")] }
+}
+
 test "the stated parents, the other way round, aren't another cross" {
   family = [("M", "AA*20 CC*980"), ("F", "GG*20 CC*980"), ("t F M", "AG*20 CC*980")]
   expect explanation(family[..] + [("s M F", "AG*10 AA*10 CC*980")])

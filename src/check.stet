@@ -1,9 +1,10 @@
 // The library's entry point, which gives every sample in a batch its verdict.
 import ./alternatives { Alternatives, Cross }
 import ./batch { Batch, SampleId }
-import ./evidence { Evidence, Marker, Tally }
+import ./evidence { Evidence, Marker, Tally, Trio }
 import ./follow_up { FollowUp, plan_follow_up }
-import ./rotation { Rotations, TrayTest, find_rotations, moves_a_parent }
+import ./laws
+import ./rotation { Moves, Rotations, find_rotations, moves_a_parent }
 import ./screening { Panel }
 import ./thresholds { Thresholds }
 import ./verdict { Verdict, judge }
@@ -12,7 +13,7 @@ pub data Report {
   // One finding for each sample, in the batch's order.
   findings: List<Finding>,
   panel: Panel,
-  trays: List<TrayTest>,
+  rotations: Rotations,
 }
 
 pub data Finding {
@@ -33,17 +34,66 @@ pub data Finding {
 }
 
 pub fn check(batch: Batch, thresholds: Thresholds = Thresholds {}) -> Report {
-  (panel, rotations) = screen(batch, thresholds)
-  var findings =
-    List.filled_by(batch.samples.size, id => examine(batch, id, panel.used, rotations, thresholds))
+  claim result.findings.size == batch.samples.size
+  claim are_sound(result.findings, batch, result.panel.used, result.rotations.moves, thresholds)
 
-  explain_misfits(edit findings, batch, Alternatives(batch, panel.used, rotations, thresholds))
-  review_parents(edit findings, batch, thresholds)
-  for id, label in rotations.moves {
-    if label is some(holder) { findings[holder].likely_identity = batch.samples[id].name }
+  (panel, rotations) = screen(batch, thresholds)
+  alternatives = Alternatives(batch, panel.used, rotations, thresholds)
+  var findings = List<Finding>()
+  for id in 0..batch.samples.size {
+    invariant findings.size == id
+    invariant are_sound(findings, batch, panel.used, rotations.moves, thresholds)
+
+    findings.push(examine(batch, id, panel.used, rotations.moves, alternatives, thresholds))
   }
 
-  Report { findings, panel, trays: rotations.tests }
+  families = families_of(findings, batch)
+  identities = rotations.identities()
+  for id in 0..findings.size {
+    invariant findings.size == batch.samples.size
+    invariant are_sound(findings, batch, panel.used, rotations.moves, thresholds)
+
+    findings[id].review_as_parent(families[id], thresholds)
+    findings[id].likely_identity = identities.get(id).map(other => batch.samples[other].name)
+  }
+
+  Report { findings, panel, rotations }
+}
+
+spec fn are_sound(
+  findings: [Finding],
+  batch: Batch,
+  markers: [Marker],
+  moves: Moves,
+  thresholds: Thresholds,
+) -> Bool {
+  every id, finding in findings { is_sound(finding, batch, id, markers, moves, thresholds) }
+}
+
+// A finding is under its sample's own label, and has that sample's own counts. It's a true cross
+// only if those earn it, and if no suspected rotation touches the sample or its parents.
+spec fn is_sound(
+  finding: Finding,
+  batch: Batch,
+  id: Int,
+  markers: [Marker],
+  moves: Moves,
+  thresholds: Thresholds,
+) -> Bool {
+  sample = batch.samples.get(id) else return false
+  if finding.sample != sample.name { return false }
+  if moves.has(id) and finding.verdict is not :mix_up(_) { return false }
+
+  parents = sample.parents else return finding.evidence is none and finding.verdict != :true_cross
+  mother = batch.samples.get(parents.mother) else return false
+  father = batch.samples.get(parents.father) else return false
+  evidence = finding.evidence else return false
+  trio = Trio { seedling: sample.readings, mother: mother.readings, father: father.readings }
+  trio.is_counted_by(evidence, markers)
+    and (finding.verdict != :true_cross
+      or (laws.earns_true_cross(trio, markers, thresholds)
+        and not moves.has(parents.mother)
+        and not moves.has(parents.father)))
 }
 
 // A turned tray can make good markers look bad, and bad markers can hide a turned tray. So the
@@ -66,60 +116,56 @@ fn screen(batch: Batch, thresholds: Thresholds) -> (Panel, Rotations) {
   (panel, retested)
 }
 
+// Judges a sample as a seedling, leaving aside any seedlings of its own.
 fn examine(
   batch: Batch,
   id: SampleId,
   markers: [Marker],
-  rotations: Rotations,
+  moves: Moves,
+  alternatives: Alternatives,
   thresholds: Thresholds,
 ) -> Finding {
+  claim is_sound(result, batch, id, markers, moves, thresholds)
+
   sample = batch.samples[id]
-  evidence = sample.parents.map(parents => batch.trio(id, parents).evidence(markers))
-  verdict: Verdict = if rotations.moves.has(id) {
-    :mix_up(:rotated_tray)
-  } else if moves_a_parent(rotations.moves, sample) {
-    :undecided(:parent_on_rotated_tray)
-  } else if evidence is some(counts) {
-    judge(counts, thresholds)
-  } else {
-    :no_pedigree
+  var finding = Finding {
+    sample: sample.name,
+    verdict: if moves.has(id) { :mix_up(:rotated_tray) } else { :no_pedigree },
+    markers_read: markers.count(marker => sample.readings[marker] is :called(_)),
   }
 
-  markers_read = markers.count(marker => sample.readings[marker] is :called(_))
-  var finding = Finding { sample: sample.name, verdict, markers_read, evidence }
-  if verdict is :undecided(doubt)
-      and doubt != :parent_on_rotated_tray
-      and sample.parents is some(parents) {
-    finding.follow_up =
-      plan_follow_up(batch.trio(id, parents), markers, batch.marker_names, thresholds)
+  parents = sample.parents else return finding
+  trio = batch.trio(id, parents)
+  evidence = trio.evidence(markers)
+  finding.evidence = evidence
+  if moves.has(id) { return finding }
+  if moves_a_parent(moves, sample) {
+    finding.verdict = :undecided(:parent_on_rotated_tray)
+    return finding
+  }
+
+  explanation = alternatives.explain(id, parents, judge(evidence, thresholds))
+  proof laws.a_true_cross_is_earned(trio, markers, evidence, thresholds)
+  finding.verdict = explanation.verdict
+  finding.also_fits = explanation.also_fits
+  if finding.verdict is :undecided(_) {
+    finding.follow_up = plan_follow_up(trio, markers, batch.marker_names, thresholds)
   }
 
   finding
 }
 
-fn explain_misfits(edit findings: [Finding], batch: Batch, alternatives: Alternatives) {
-  for id, sample in batch.samples {
-    parents = sample.parents else continue
-    explanation = alternatives.explain(id, parents, findings[id].verdict)
-    findings[id].verdict = explanation.verdict
-    findings[id].also_fits = explanation.also_fits
-  }
-}
-
 // How the seedlings that name a sample as a parent were judged.
 data Family { offspring: Tally = Tally {}, borne: Int = 0, disowned: Int = 0, selfed: Int = 0 }
 
-// Judges each parent by its seedlings. Only a mother can come under suspicion this way, since
-// seedlings that don't fit their father look just like stray pollen.
-fn review_parents(edit findings: [Finding], batch: Batch, thresholds: Thresholds) {
-  families = families_of(findings, batch)
-  for id, family in families {
-    findings[id].offspring = family.offspring
-    if family.disowns_mother(thresholds) {
-      findings[id].verdict = :mix_up(:not_mother_of_seedlings)
-    } else if family.offspring.out_of > 0 and findings[id].verdict == :no_pedigree {
-      findings[id].verdict = :parent
-    }
+// Only a mother can come under suspicion from her seedlings, since those that don't fit their
+// father look just like stray pollen.
+fn Finding.review_as_parent(edit self, family: Family, thresholds: Thresholds) {
+  @offspring = family.offspring
+  if family.disowns_mother(thresholds) {
+    @verdict = :mix_up(:not_mother_of_seedlings)
+  } else if family.offspring.out_of > 0 and @verdict == :no_pedigree {
+    @verdict = :parent
   }
 }
 

@@ -4,6 +4,15 @@ import ./thresholds { Thresholds }
 import ./verdict { judge }
 
 // A true cross has enough markers that selfing can't explain, and few that the cross can't.
+pub spec fn earns_true_cross(trio: Trio, markers: [Marker], thresholds: Thresholds) -> Bool {
+  compared = markers.count(m => trio.has_all(m))
+  mismatched = markers.count(m => trio.has_all(m) and not trio.fits_cross(m))
+  distinguishing = markers.count(m => trio.fits_cross(m) and not trio.fits_self(m))
+  distinguishing >= thresholds.min_distinguishing
+    and compared >= thresholds.min_markers
+    and mismatched * 10_000 <= compared * thresholds.error_allowance.units
+}
+
 pub proof fn a_true_cross_is_earned(
   trio: Trio,
   markers: [Marker],
@@ -12,14 +21,8 @@ pub proof fn a_true_cross_is_earned(
 ) {
   require trio.is_counted_by(evidence, markers)
 
-  spec compared = markers.count(m => trio.has_all(m))
-  spec mismatched = markers.count(m => trio.has_all(m) and not trio.fits_cross(m))
-  spec distinguishing = markers.count(m => trio.fits_cross(m) and not trio.fits_self(m))
-
-  claim if judge(evidence, thresholds) == :true_cross {
-    distinguishing >= thresholds.min_distinguishing
-      and compared >= thresholds.min_markers
-      and mismatched * 10_000 <= compared * thresholds.error_allowance.units
+  claim if judge(evidence, thresholds) returns :true_cross {
+    earns_true_cross(trio, markers, thresholds)
   }
 }
 
@@ -34,6 +37,10 @@ pub proof fn a_self_is_never_accepted(
   require every m in markers { not trio.has_pair(m) or trio.fits_self(m) }
 
   claim judge(evidence, thresholds) is :self_pollination | :undecided(_)
+
+  prove evidence.against_mother.count == 0
+  prove evidence.against_self.count == 0
+  prove evidence.cross_only.count == 0
 }
 
 // However strict the thresholds, a cross that was read correctly is never condemned.
@@ -47,6 +54,10 @@ pub proof fn a_cross_is_never_rejected(
   require every m in markers { not trio.has_pair(m) or trio.fits_cross(m) }
 
   claim judge(evidence, thresholds) is :true_cross | :undecided(_)
+
+  prove evidence.against_mother.count == 0
+  prove evidence.against_cross.count == 0
+  prove evidence.self_only.count == 0
 }
 
 // Such a cross is accepted as soon as it has enough markers, beyond the allowance for errors.

@@ -85,7 +85,7 @@ fn Nursery.genotype(edit self, grown: [Grown], turned_trays: [Int]) -> Batch {
 }
 
 fn suspects(report: Report) -> List<Text> {
-  report.trays.filter(tested => tested.is_suspected).map(tested => tested.tray)
+  report.rotations.tests.filter(tested => tested.is_suspected).map(tested => tested.tray)
 }
 
 table is_right(origin: Origin, verdict: Verdict) -> Bool {

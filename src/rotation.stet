@@ -57,6 +57,16 @@ pub fn find_rotations(batch: Batch, markers: [Marker], thresholds: Thresholds) -
   }
 }
 
+// For each label that a suspected turn put another sample under, that sample.
+pub fn Rotations.identities(self) -> Map<SampleId, SampleId> {
+  var identities = Map<SampleId, SampleId>()
+  for id, label in @moves {
+    if label is some(holder) { identities[holder] = id }
+  }
+
+  identities
+}
+
 // Whether a seedling would be compared with the wrong readings for one of its parents.
 pub fn moves_a_parent(moves: Moves, sample: Sample) -> Bool {
   sample.parents is some(parents) and (moves.has(parents.mother) or moves.has(parents.father))

@@ -32,7 +32,7 @@ fn checked(samples: [(Str, Str)], size: Str, trays: [Str]) -> Report {
 }
 
 fn Report.suspects(self) -> List<Text> {
-  @trays.filter(one => one.is_suspected).map(one => one.tray)
+  @rotations.tests.filter(one => one.is_suspected).map(one => one.tray)
 }
 
 fn Report.verdict(self, sample: Str) -> Verdict {
@@ -43,7 +43,7 @@ test "a turned tray is reported, and its samples keep their labels and their own
   samples = parents
     + [("a*4 MA FA", cross_b), ("b*2 MB FB", cross_a), ("c*2 MB FB", cross_a), ("d MA FA", cross_a)]
   report = checked(samples, "2x4", ["a1 a2 a3 a4 b1 b2 c1 c2", "d"])
-  expect report.trays == [
+  expect report.rotations.tests == [
     TrayTest { tray: "T1", turn: :half, compared: 8, troubled: 8, better: 8, is_suspected: true },
     TrayTest { tray: "T2", turn: :half },
   ]
@@ -74,7 +74,7 @@ test "a turn has to mend more than it breaks" {
   samples = parents
     + [("a*2 MA FA", cross_b), ("b*2 MB FB", cross_a), ("c MA FA", cross_a), ("d MB FB", cross_b)]
   report = checked(samples, "2x3", ["a1 a2 c d b1 b2"])
-  expect report.trays
+  expect report.rotations.tests
     == [TrayTest { tray: "T1", turn: :half, compared: 6, troubled: 4, better: 4, worse: 2 }]
 }
 
@@ -138,7 +138,7 @@ test "a square tray may have had a quarter turn, which leaves its middle well al
   samples = parents
     + [("a*2 MA FA", cross_b), ("b*2 MB FB", cross_a), ("c MA FA", cross_a), ("d*4 MB FB", cross_b)]
   report = checked(samples, "3x3", ["a1 a2 b1 d1 c b2 d2 d3 d4"])
-  expect report.suspects() == ["T1"] and report.trays[0].turn == :clockwise
+  expect report.suspects() == ["T1"] and report.rotations.tests[0].turn == :clockwise
   expect report.verdict("c") == :true_cross and report.findings[6].likely_identity == "a1"
 }
 

@@ -35,12 +35,14 @@ fn marker_summary(batch: Batch, report: Report) -> Text {
 }
 
 fn tray_summary(batch: Batch, report: Report) -> Text {
-  if report.trays.is_empty() {
+  if report.rotations.tests.is_empty() {
     return "Trays: no positions were given, so none was tested\n"
   }
 
-  rows: List<List<Text>> = report.trays.map(tested => ["", tested.tray, wording.rotation(tested)])
-  "Trays: {report.trays.size} of size {batch.tray_size}\n" + unicode.format_table(rows, [])
+  rows: List<List<Text>> =
+    report.rotations.tests.map(tested => ["", tested.tray, wording.rotation(tested)])
+  "Trays: {report.rotations.tests.size} of size {batch.tray_size}\n"
+    + unicode.format_table(rows, [])
 }
 
 const headings: List<Text> = [
