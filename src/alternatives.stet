@@ -1,9 +1,9 @@
 // Looks in the batch for other origins that would explain a seedling that doesn't fit its own.
 import ./batch { Batch, Parents, SampleId }
-import ./evidence { Marker }
+import ./evidence { Marker, Trio }
 import ./rotation { Rotations, moves_a_parent }
-import ./thresholds { Thresholds }
-import ./verdict { Verdict, judge }
+import ./thresholds { Thresholds, share_of }
+import ./verdict { Origins, Verdict, judge }
 
 pub data Cross { mother: Text, father: Text }
 
@@ -76,7 +76,19 @@ fn Alternatives.fitting(self, id: SampleId, stated: Parents, crosses: [Parents])
 }
 
 fn Alternatives.passes_as(self, id: SampleId, parents: Parents) -> Bool {
-  parents.mother != id
-    and parents.father != id
-    and judge(@batch.trio(id, parents).evidence(@markers), @thresholds) == :true_cross
+  if parents.mother == id or parents.father == id { return false }
+
+  trio = @batch.trio(id, parents)
+  not @is_hopeless(trio) and judge(trio.evidence(@markers), @thresholds) == :true_cross
+}
+
+// Nearly every cross that's tried is the wrong one, and this shows it within a few markers.
+fn Alternatives.is_hopeless(self, trio: Trio) -> Bool {
+  var allowed = share_of(@markers.size, @thresholds.error_allowance)
+  for marker in @markers {
+    if Origins { cross: true, selfing: false }.explain(trio, marker) == false { allowed -= 1 }
+    if allowed < 0 { return true }
+  }
+
+  false
 }

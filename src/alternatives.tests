@@ -17,6 +17,12 @@ test "stray pollen is traced to each plant that could have shed it" {
   expect explanation(plants + [("s M F", "AC*5 CC*7")]) == Explanation { verdict: :stray_pollen }
 }
 
+test "another origin gets the same allowance for reading errors" {
+  family: [(Str, Str)] = [("M", "AA*40 CC*60"), ("F", "GG*40 CC*60"), ("X", "TT*40 CC*60")]
+  expect explanation(family + [("s M F", "AT*40 CG*3 CC*57")]).also_fits == [cross("M", "X")]
+  expect explanation(family + [("s M F", "AT*40 CG*4 CC*56")]).also_fits == []
+}
+
 test "another seedling isn't a source of pollen, unless it's a parent too" {
   others = [("t X F", "GT*5 CC*7"), ("u M t", "AG*5 CC*7")]
   stray = [("s M F", "AT*5 CC*7")]
