@@ -29,7 +29,10 @@ pub fn plan_follow_up(
   repeat_markers =
     markers.filter(marker => is_disputed(trio, marker, origins)).map(marker => names[marker])
 
-  spares = markers.filter_map(marker => spare(trio, marker)).sorted_by(one => Int(one.power()))
+  // A marker that has failed in this seedling may well fail again, so its equals go first.
+  spares = markers
+    .filter_map(marker => spare(trio, marker))
+    .sorted_by(one => (Int(one.power()), trio.seedling[one.marker] == :failed))
   if count_needed(evidence, spares, targets, thresholds) is some(needed) {
     extra_markers = spares[..needed].map(one => names[one.marker])
     return FollowUp { extra_markers, would_settle: true, repeat_markers }

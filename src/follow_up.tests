@@ -6,10 +6,15 @@ fn follow_up(seedling: Str, mother: Str, father: Str) -> FollowUp? {
 }
 
 test "just enough markers are named, at which the parents share no letter" {
-  expect follow_up("CC*10 _*3 -- _*2", "CC*10 AA*6", "CC*10 AA AG GG GG CT GG")
+  expect follow_up("CC*10 _*6", "CC*10 AA*6", "CC*10 AA AG GG GG CT GG")
     == FollowUp { extra_markers: ["m13", "m14", "m15"], would_settle: true }
   expect follow_up("CC*10 AG*2 _*3", "CC*10 AA*5", "CC*10 GG*5")
     == FollowUp { extra_markers: ["m13"], would_settle: true }
+}
+
+test "a marker that has failed is only named if no other is as good" {
+  expect follow_up("CC*10 -- -- _*3", "CC*10 AA*5", "CC*10 GG*4 AG")?.extra_markers
+    == ["m13", "m14", "m11"]
 }
 
 test "other markers make up the number, for a seedling with too few" {
