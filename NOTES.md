@@ -1,7 +1,15 @@
 # Notes
 
 ## Open questions
-- The spec gives no numbers. Are the default thresholds right for the lab's marker panels?
+- The spec gives no numbers. Are the default thresholds right for the lab's marker panels? Under 34
+  markers, the default allows no mismatch at all, so one misreading leaves a seedling undecided.
+- Should a marker be dropped for one family alone? It's dropped for the whole batch or not at all, so
+  a misread parent of a small family can leave that family undecided.
+- If a large share of the batch had pollen from a close relative of the father, the one or two markers
+  that differ look faulty and are dropped, and those seedlings pass as true crosses. The readings can't
+  tell the two apart. Is it enough that the report lists the markers?
+- Should a self ever be called on odds alone? If the father has all of the mother's letters, as in a
+  backcross, no marker can rule out the cross, and a self stays undecided.
 
 ## Rules that must always hold
 1. A seedling is called a true cross only if enough markers show a letter that selfing couldn't
@@ -13,3 +21,39 @@
 5. A dropped marker counts for nothing in any verdict.
 6. No sample that a suspected rotation would have moved is accepted, and nor are its seedlings.
 7. Extra markers are said to settle a seedling only if reading them would.
+
+## Other rules
+**Input**
+- Letters are A to Z in either case, apart from N. A reading with one unknown letter, such as `G/?`,
+  is missing. A single letter, or a dash beside a letter, is refused, since labs differ on its meaning.
+- Names are trimmed, and their case matters. A name may have only one row of readings, so replicates
+  need names of their own, and aren't merged.
+- A seedling's two parents have to differ, and all three need a row of readings, which may be empty.
+- A sample sheet's other columns are ignored, and so is a row with no parents and no position.
+
+**Verdicts**
+- Each marker that points to selfing cancels one that points to the cross, and the other way round.
+- If the father wasn't read, a seedling can be a mix-up or undecided, and nothing else.
+- A sample taken from the mother herself looks like a self. A relative that differs from the father at
+  no more markers than the allowance looks like him.
+- Any parent, and any plant with no pedigree, is tried as the source of stray pollen. If none fits but
+  another of the batch's crosses does, the seedling is a likely mix-up.
+- A mother is a likely mix-up if more than half of her seedlings rule her out, and she has no true cross
+  or self. A father never is on such grounds, since that looks just like stray pollen.
+
+**Markers**
+- Failures don't count against a marker in a sample that failed at most of its markers.
+- Mismatches are counted against whichever of the cross and selfing fits each seedling best. Seedlings
+  that fit neither, or that a suspected rotation touches, are left out.
+
+**Trays**
+- A half turn is tested, and on a square tray quarter turns too. Shifts and flips aren't.
+- A turn that only swaps siblings can't be seen, and nor can one that puts every sample in an empty
+  well. If the parents' tray and the others were all turned, a small panel may not show it.
+- Every sample that a suspected turn moved is a likely mix-up, even if it fits. A seedling elsewhere
+  whose parent was moved is undecided, and gets no extra markers, since the tray has to be resolved.
+
+**Extra markers**
+- "To settle it" means that those markers, read correctly, would confirm whichever of the cross and
+  selfing fits best so far, or either if they tie. It assumes that the markers in use stay the same.
+- Where no list is sure to, every unread marker at which the parents differ is named, "for a chance".
