@@ -71,17 +71,17 @@ pub fn seedlings_to_keep(readings: Str, sample_sheet: Str) -> List<Text> {
 These hold for any batch and any thresholds, of the report that `check` returns:
 - Every sample gets one finding, under its own label.
 - A seedling's counts come from its own and its stated parents' readings, at the markers in use and no
-  others. A missing reading is never a match or a mismatch.
+  others. No marker counts twice, and a missing reading is never a match or a mismatch.
 - A true cross has at least the required number of markers that the cross explains and selfing
   doesn't, enough markers compared, and mismatches within the allowance.
 - A sample that a suspected rotation moved is called a likely mix-up, and no seedling of its is called
   a true cross. Finding the rotations is only tested.
 
-Two letters make the same reading in either order. And when a seedling is judged on its counts, before
+Two letters make the same genotype in either order. And when a seedling is judged on its counts, before
 its tray or its own seedlings are considered:
 - If every reading fits selfing, it's called a self or undecided.
-- If every reading fits the cross, it's called a true cross or undecided, and a true cross once it has
-  enough markers.
+- If every reading that it shares with its mother was read in its father too, and fits the cross, it's
+  called a true cross or undecided, and a true cross once it has enough markers.
 
 ## What's only tested
 Reading the sheets, printing the reports, choosing the markers to drop, finding rotations, judging

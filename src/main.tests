@@ -122,6 +122,25 @@ test "a threshold that's out of range is refused" with scenarios {
   })
 }
 
+test "damaged sheets are refused or reported on, and never crash the program" (
+  in_readings: Bool,
+  position: u16,
+  new_byte: u8?,
+) with scenarios {
+  placed = "sample,mother,father,tray,well\nM,,,T,A1\nF,,,T,A2\na,M,F,T,B1\nb,M,F,T,B2\n"
+  var damaged = copy (if in_readings { readings } else { placed }).bytes
+  index = Int(position) % damaged.size
+  if new_byte is some(byte) { damaged[index] = byte } else { damaged.truncate(index) }
+
+  with_tool(() => {
+    write_file("samples.csv", placed)
+    write_file(if in_readings { "readings.csv" } else { "samples.csv" }, damaged)
+    run = run_command("readings.csv samples.csv --tray-size 2x2")
+    expect (run.exit_code, run.stdout.is_empty(), run.stderr.is_empty()) is (0, false, true)
+      | (2, true, false)
+  })
+}
+
 test "bad input is named, and nothing is reported" with scenarios {
   with_tool(() => {
     expect run_command("readings.csv lost.csv")

@@ -11,7 +11,11 @@ pub data DroppedMarker { marker: Text, flaw: Flaw, tally: Tally }
 pub type Flaw = often_fails | often_mismatches
 
 // Each of a batch's markers is either used or dropped.
-pub data Panel { used: List<Marker>, dropped: List<DroppedMarker> = [] }
+pub type Panel { pub readonly used: List<Marker>, pub readonly dropped: List<DroppedMarker> = [] }
+  // No marker can count twice toward a threshold.
+  claim every i in 0..@used.size {
+    every j in 0..i { @used[j] < @used[i] }
+  }
 
 pub fn Panel.new(batch: Batch) -> Panel {
   Panel { used: List.filled_by(batch.marker_names.size, marker => Marker(marker)) }
