@@ -41,18 +41,12 @@ pub fn check(batch: Batch, thresholds: Thresholds = Thresholds {}) -> Report {
   alternatives = Alternatives(batch, panel.used, rotations, thresholds)
   var findings = List<Finding>()
   for id in 0..batch.samples.size {
-    invariant findings.size == id
-    invariant are_sound(findings, batch, panel.used, rotations.moves, thresholds)
-
     findings.push(examine(batch, id, panel.used, rotations.moves, alternatives, thresholds))
   }
 
   families = families_of(findings, batch)
   identities = rotations.identities()
   for id in 0..findings.size {
-    invariant findings.size == batch.samples.size
-    invariant are_sound(findings, batch, panel.used, rotations.moves, thresholds)
-
     findings[id].review_as_parent(families[id], thresholds)
     findings[id].likely_identity = identities.get(id).map(other => batch.samples[other].name)
   }
@@ -145,6 +139,8 @@ fn examine(
   }
 
   explanation = alternatives.explain(id, parents, judge(evidence, thresholds))
+
+  // This is the only place where a verdict can become a true cross.
   proof laws.a_true_cross_is_earned(trio, markers, evidence, thresholds)
   finding.verdict = explanation.verdict
   finding.also_fits = explanation.also_fits

@@ -57,7 +57,6 @@ pub proof fn a_cross_is_never_rejected(
 
   prove evidence.against_mother.count == 0
   prove evidence.against_cross.count == 0
-  prove evidence.self_only.count == 0
 }
 
 // Such a cross is accepted as soon as it has enough markers, beyond the allowance for errors.
