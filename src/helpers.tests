@@ -11,7 +11,7 @@ pub fn row(text: Str) -> List<Reading> {
   for word in text.words() {
     (cell, times) = word.cut('*')
     reading = Reading.parse(if cell == "_" { "" } else { cell }) else panic("not a reading")
-    readings.grow_by((times else "1").to_int() else panic("not a count"), reading)
+    readings.grow_by(repeat_count(times else "1"), reading)
   }
 
   readings
@@ -43,5 +43,10 @@ pub fn batch_of(samples: [(Str, Str)], tray_size: TraySize = TraySize {}) -> Bat
 fn names_in(label: Str) -> List<Text> {
   (name, times) = label.cut(' ').0.cut('*')
   digits = times else return [name]
-  List.filled_by(digits.to_int() else panic("not a count"), index => "{name}{index + 1}")
+  List.filled_by(repeat_count(digits), index => "{name}{index + 1}")
+}
+
+// The limit keeps a typo, or a mutated test string, from filling the memory.
+fn repeat_count(digits: Str) -> Size {
+  if digits.to_int() is some(count) and 0 <= count <= 1000 { count } else { panic("not a count") }
 }
