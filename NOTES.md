@@ -57,5 +57,7 @@
 
 **Extra markers**
 - "To settle it" means that those markers, read correctly, would confirm whichever of the cross and
-  selfing fits best so far, or either if they tie. It assumes that the markers in use stay the same.
+  selfing fits best so far, or either if they tie. It assumes that the new readings don't change the
+  markers in use, cast suspicion on a tray, or lead the seedling's own seedlings to rule it out.
+- A seedling that its own seedlings rule out is a likely mix-up, and gets no extra markers.
 - Where no list is sure to, every unread marker at which the parents differ is named, "for a chance".

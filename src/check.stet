@@ -25,7 +25,7 @@ pub data Finding {
   evidence: Evidence? = none,
   // Its true crosses, out of the seedlings that name it as a parent.
   offspring: Tally = Tally {},
-  // What to run next, for a seedling whose own readings leave it undecided.
+  // What to run next, for a seedling that's undecided, unless a rotated tray is to blame.
   follow_up: FollowUp? = none,
   // Other crosses in the batch that would explain a stray or a mix-up.
   also_fits: List<Cross> = [],
@@ -160,6 +160,7 @@ fn Finding.review_as_parent(edit self, family: Family, thresholds: Thresholds) {
   @offspring = family.offspring
   if family.disowns_mother(thresholds) {
     @verdict = :mix_up(:not_mother_of_seedlings)
+    @follow_up = none  // Its extra markers wouldn't lift this suspicion.
   } else if family.offspring.out_of > 0 and @verdict == :no_pedigree {
     @verdict = :parent
   }

@@ -49,6 +49,13 @@ test "a seedling that's settled needs no follow-up" {
   expect follow_up("CC*10 AG*3 _", "CC*10 AA*4", "CC*10 GG*4") is none
 }
 
+test "markers aren't said to settle a seedling that its own seedlings rule out" {
+  others = [("M", "AA*5 CC*10"), ("F", "GG*5 CC*10"), ("t*4 s F", "_*5 TT*10")]
+  seedling = ("s M F", each("AG*2 _*3 CC*10", "AG*5 CC*10"))
+  finding = check(batch_of([seedling] + others)).findings[0]
+  expect finding.verdict == :mix_up(:not_mother_of_seedlings) and finding.follow_up is none
+}
+
 table Pair | letters: Str {
   aa       | "AA"
   ag       | "AG"
