@@ -39,7 +39,8 @@
 - Any parent, and any plant with no pedigree, is tried as the source of stray pollen. If none fits but
   another of the batch's crosses does, the seedling is a likely mix-up.
 - A mother is a likely mix-up if more than half of her seedlings rule her out, and she has no true cross
-  or self. A father never is on such grounds, since that looks just like stray pollen.
+  or self. A father never is on such grounds, since that looks just like stray pollen. For this, each
+  seedling is judged on its own readings. The true crosses reported for a parent are the final ones.
 
 **Markers**
 - Failures don't count against a marker in a sample that failed at most of its markers.

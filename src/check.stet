@@ -51,6 +51,10 @@ pub fn check(batch: Batch, thresholds: Thresholds = Thresholds {}) -> Report {
     findings[id].likely_identity = identities.get(id).map(other => batch.samples[other].name)
   }
 
+  // The review may have overturned a true cross, so the families are counted again for the report.
+  reviewed = families_of(findings, batch)
+  for id in 0..findings.size { findings[id].offspring = reviewed[id].offspring }
+
   Report { findings, panel, rotations }
 }
 
@@ -157,7 +161,6 @@ data Family { offspring: Tally = Tally {}, borne: Int = 0, disowned: Int = 0, se
 // Only a mother can come under suspicion from her seedlings, since those that don't fit their
 // father look just like stray pollen.
 fn Finding.review_as_parent(edit self, family: Family, thresholds: Thresholds) {
-  @offspring = family.offspring
   if family.disowns_mother(thresholds) {
     @verdict = :mix_up(:not_mother_of_seedlings)
     @follow_up = none  // Its extra markers wouldn't lift this suspicion.

@@ -35,3 +35,11 @@ test "a mother isn't suspected if a seedling vouches for her, or half don't rule
   others = each(("t M F", "AG*5 CC*7"), ("t M F", "AA*5 CC*7"), ("t*4 M F", "AT*5 CC*7"))
   expect verdicts(batch_of([mother, father, ("s*4 M F", "GT*5 CC*7"), others]))[0] == :parent
 }
+
+test "a seedling that its own seedlings rule out isn't among its parents' true crosses" {
+  batch = batch_of([mother, father, ("a M F", "AG*5 CC*7"), ("b*4 a F", "TT*12")])
+  findings = check(batch).findings
+  expect findings[2].verdict == :mix_up(:not_mother_of_seedlings)
+  expect findings[0].offspring == Tally { count: 0, out_of: 1 }
+  expect findings[1].offspring == Tally { count: 0, out_of: 5 }
+}
