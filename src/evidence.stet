@@ -94,6 +94,16 @@ pub spec fn Trio.is_counted_by(self, evidence: Evidence, markers: [Marker]) -> B
       == markers.count(m => @has_all(m) and @fits_self(m) and not @fits_cross(m))
 }
 
+pub spec fn Evidence.has_no_negatives(self) -> Bool {
+  is_natural(@against_mother)
+    and is_natural(@against_self)
+    and is_natural(@against_cross)
+    and is_natural(@cross_only)
+    and is_natural(@self_only)
+}
+
+spec fn is_natural(tally: Tally) -> Bool { tally.count >= 0 and tally.out_of >= 0 }
+
 pub spec fn Trio.has_pair(self, marker: Marker) -> Bool {
   @seedling.get(marker) is some(:called(_)) and @mother.get(marker) is some(:called(_))
 }

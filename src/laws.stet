@@ -1,7 +1,79 @@
-// What is proved about verdicts, in terms of the readings themselves.
-import ./evidence { Evidence, Marker, Trio }
+// What is proved about a seedling's verdict, in terms of its counts and of the readings themselves.
+// The spec functions here share no arithmetic with `judge`, so that one slip can't change both.
+import ./evidence { Evidence, Marker, Tally, Trio }
 import ./thresholds { Thresholds }
-import ./verdict { judge }
+import ./verdict { Verdict, judge }
+
+// A seedling gets each firm verdict just when its counts show it, and is otherwise undecided.
+pub spec fn is_due(verdict: Verdict, evidence: Evidence, thresholds: Thresholds) -> Bool {
+  (verdict == :true_cross) == shows_cross(evidence, thresholds)
+    and (verdict == :self_pollination) == shows_self(evidence, thresholds)
+    and (verdict == :stray_pollen) == shows_stray(evidence, thresholds)
+    and (verdict == :mix_up(:not_from_mother)) == shows_wrong_mother(evidence, thresholds)
+    and verdict is :true_cross
+      | :self_pollination
+      | :stray_pollen
+      | :mix_up(:not_from_mother)
+      | :undecided(:too_few_markers | :too_few_distinguishing)
+      | :undecided(:conflicting_markers | :stray_or_mix_up)
+}
+
+pub spec fn shows_cross(evidence: Evidence, thresholds: Thresholds) -> Bool {
+  shows_right_mother(evidence, thresholds)
+    and is_within_allowance(evidence.against_cross, thresholds)
+    and prevails(evidence.cross_only, evidence.self_only, thresholds)
+}
+
+pub spec fn shows_self(evidence: Evidence, thresholds: Thresholds) -> Bool {
+  shows_right_mother(evidence, thresholds)
+    and is_within_allowance(evidence.against_self, thresholds)
+    and prevails(evidence.self_only, evidence.cross_only, thresholds)
+}
+
+pub spec fn shows_stray(evidence: Evidence, thresholds: Thresholds) -> Bool {
+  shows_right_mother(evidence, thresholds) and shows_neither(evidence, thresholds)
+}
+
+// Both the cross and selfing are ruled out.
+pub spec fn shows_neither(evidence: Evidence, thresholds: Thresholds) -> Bool {
+  (is_enough(evidence.against_cross, 0, thresholds) or is_enough(evidence.self_only, 0, thresholds))
+    and (is_enough(evidence.against_self, 0, thresholds)
+      or is_enough(evidence.cross_only, 0, thresholds))
+}
+
+pub spec fn shows_wrong_mother(evidence: Evidence, thresholds: Thresholds) -> Bool {
+  evidence.against_mother.out_of >= thresholds.min_markers
+    and is_enough(evidence.against_mother, 0, thresholds)
+}
+
+// It fits its mother, and enough markers were read in all three to ask where the pollen came from.
+spec fn shows_right_mother(evidence: Evidence, thresholds: Thresholds) -> Bool {
+  evidence.against_mother.out_of >= thresholds.min_markers
+    and evidence.against_cross.out_of >= thresholds.min_markers
+    and is_within_allowance(evidence.against_mother, thresholds)
+}
+
+// Enough markers are in favor once each contrary one has canceled one, and the contrary ones
+// wouldn't be enough by themselves.
+spec fn prevails(in_favor: Tally, contrary: Tally, thresholds: Thresholds) -> Bool {
+  is_enough(in_favor, contrary.count, thresholds) and not is_enough(contrary, 0, thresholds)
+}
+
+spec fn is_within_allowance(tally: Tally, thresholds: Thresholds) -> Bool {
+  tally.count * 10_000 <= tally.out_of * thresholds.error_allowance.units
+}
+
+// What's left of the count is `min_distinguishing` beyond the allowance, which is rounded down.
+spec fn is_enough(tally: Tally, canceled: Int, thresholds: Thresholds) -> Bool {
+  (tally.count - canceled - thresholds.min_distinguishing + 1) * 10_000
+    > tally.out_of * thresholds.error_allowance.units
+}
+
+pub proof fn each_verdict_is_due(evidence: Evidence, thresholds: Thresholds) {
+  require evidence.has_no_negatives()
+
+  claim if judge(evidence, thresholds) returns verdict { is_due(verdict, evidence, thresholds) }
+}
 
 // A true cross has enough markers that selfing can't explain, and few that the cross can't.
 pub spec fn earns_true_cross(trio: Trio, markers: [Marker], thresholds: Thresholds) -> Bool {
@@ -23,6 +95,30 @@ pub proof fn a_true_cross_is_earned(
 
   claim if judge(evidence, thresholds) returns :true_cross {
     earns_true_cross(trio, markers, thresholds)
+  }
+}
+
+// A self has enough markers that the cross can't explain, and few that selfing can't.
+pub spec fn earns_self(trio: Trio, markers: [Marker], thresholds: Thresholds) -> Bool {
+  compared = markers.count(m => trio.has_pair(m))
+  mismatched = markers.count(m => trio.has_pair(m) and not trio.fits_self(m))
+  in_favor = markers.count(m => trio.has_all(m) and trio.fits_self(m) and not trio.fits_cross(m))
+  contrary = markers.count(m => trio.fits_cross(m) and not trio.fits_self(m))
+  in_favor - contrary >= thresholds.min_distinguishing
+    and compared >= thresholds.min_markers
+    and mismatched * 10_000 <= compared * thresholds.error_allowance.units
+}
+
+pub proof fn a_self_is_earned(
+  trio: Trio,
+  markers: [Marker],
+  evidence: Evidence,
+  thresholds: Thresholds,
+) {
+  require trio.is_counted_by(evidence, markers)
+
+  claim if judge(evidence, thresholds) returns :self_pollination {
+    earns_self(trio, markers, thresholds)
   }
 }
 

@@ -63,8 +63,11 @@ test "close relatives are told apart on a large panel" {
 }
 
 test "markers that point both ways cancel" {
-  expect verdict_of("AG*3 AA*2 CC*95", "AA*5 CC*95", "GG*5 CC*95")
+  (mother, father) = ("AA*5 CC*95", "GG*5 CC*95")
+  expect verdict_of(each("AG*3 AA*2 CC*95", "AG*2 AA*3 CC*95"), mother, father)
     == :undecided(:too_few_distinguishing)
+  expect verdict_of("AG*4 AA CC*95", mother, father) == :true_cross
+  expect verdict_of("AG AA*4 CC*95", mother, father) == :self_pollination
 }
 
 test "parents need not be inbred" {
