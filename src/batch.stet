@@ -23,6 +23,13 @@ pub type Batch {
   ids: Map<Text, SampleId> = Map(),
   placed: Set<SampleId> = Set(),
 }
+  // Reports go by name, so a name has to stand for just one marker or sample.
+  claim every i in 0..@marker_names.size {
+    every j in 0..i { @marker_names[j] != @marker_names[i] }
+  }
+  claim every id, sample in @samples { @ids.get(sample.name) == id }
+  claim every name, id in @ids { id < @samples.size and @samples[id].name == name }
+  claim every sample in @samples { sample.readings.size == @marker_names.size }
 
 pub type BatchError =
   | blank_name
@@ -68,6 +75,9 @@ pub fn Batch.new(take marker_names: List<Text>, tray_size: TraySize = TraySize {
 
 // The readings are in the same order as the batch's markers.
 pub fn Batch.add_sample(edit self, name: Str, take readings: List<Reading>) {
+  claim if fails { identical(self, old self) }
+  claim if succeeds { @samples == old @samples + [Sample { name, readings }] }
+
   if name.is_blank() { fail BatchError.blank_name }
   if @ids.has(name) { fail BatchError.repeated_sample(name) }
   if readings.size != @marker_names.size { fail BatchError.wrong_reading_count(name) }
@@ -78,6 +88,20 @@ pub fn Batch.add_sample(edit self, name: Str, take readings: List<Reading>) {
 
 // The mother is the plant that bore the seed, and the father is the intended source of the pollen.
 pub fn Batch.add_pedigree(edit self, seedling: Str, mother: Str, father: Str) {
+  claim if fails { identical(self, old self) }
+  claim @samples.size == old @samples.size
+  claim every id, sample in @samples {
+    sample.name == (old @samples)[id].name
+      and sample.readings == (old @samples)[id].readings
+      and (sample.name == seedling or sample.parents == (old @samples)[id].parents)
+  }
+
+  claim if succeeds {
+    any sample in @samples {
+      sample.name == seedling and @has_parents(sample, mother, father)
+    }
+  }
+
   id = @id_of(seedling)
   parents = Parents { mother: @id_of(mother), father: @id_of(father) }
   if @samples[id].parents is not none { fail BatchError.repeated_pedigree(seedling) }
@@ -89,6 +113,12 @@ pub fn Batch.add_pedigree(edit self, seedling: Str, mother: Str, father: Str) {
 
 // Records where a sample was meant to be. One without a position is taken to be correctly placed.
 pub fn Batch.add_position(edit self, sample: Str, tray: Str, well: Well) {
+  claim if fails { identical(self, old self) }
+  claim @samples == old @samples
+  claim if succeeds {
+    @trays.get(tray)?.get(well) is some(id) and @samples.get(id)?.name == sample
+  }
+
   id = @id_of(sample)
   if tray.is_blank() { fail BatchError.blank_name }
   if @placed.has(id) { fail BatchError.repeated_position(sample) }
@@ -107,6 +137,12 @@ pub fn Batch.trio(self, seedling: SampleId, parents: Parents) -> Trio {
     mother: @samples[parents.mother].readings,
     father: @samples[parents.father].readings,
   }
+}
+
+pub spec fn Batch.has_parents(self, sample: Sample, mother: Str, father: Str) -> Bool {
+  sample.parents is some(parents)
+    and @samples.get(parents.mother)?.name == mother
+    and @samples.get(parents.father)?.name == father
 }
 
 fn Batch.id_of(self, name: Str) -> SampleId {
