@@ -17,11 +17,25 @@ pub type Panel { pub readonly used: List<Marker>, pub readonly dropped: List<Dro
     every j in 0..i { @used[j] < @used[i] }
   }
 
+// Each of the batch's markers is in use or reported as dropped, and never both.
+pub spec fn Panel.accounts_for(self, batch: Batch) -> Bool {
+  @used.size + @dropped.size == batch.marker_names.size
+    and (every marker in @used { marker < batch.marker_names.size })
+    and every marker in 0..batch.marker_names.size {
+      @used.has(marker) != any one in @dropped { one.marker == batch.marker_names[marker] }
+    }
+}
+
 pub fn Panel.new(batch: Batch) -> Panel {
+  claim result.accounts_for(batch) and result.dropped.is_empty()
+
   Panel { used: List.filled_by(batch.marker_names.size, marker => Marker(marker)) }
 }
 
 pub fn Panel.drop_failing(edit self, batch: Batch, thresholds: Thresholds) {
+  proved require @accounts_for(batch)
+  claim @accounts_for(batch)
+
   var failures = List.filled(batch.marker_names.size, Tally {})
   for sample in batch.samples {
     if is_poor_sample(sample.readings) { continue }
@@ -47,6 +61,9 @@ pub fn Panel.drop_mismatching(
   seedlings: [SampleId],
   thresholds: Thresholds,
 ) {
+  proved require @accounts_for(batch)
+  claim @accounts_for(batch)
+
   var mismatches = List.filled(batch.marker_names.size, Tally {})
   for id in seedlings {
     parents = batch.samples[id].parents else continue
@@ -63,7 +80,18 @@ pub fn Panel.drop_mismatching(
 }
 
 fn Panel.drop(edit self, batch: Batch, flaw: Flaw, tallies: [Tally], thresholds: Thresholds) {
-  for marker in @used {
+  proved require @accounts_for(batch) and tallies.size == batch.marker_names.size
+  claim @accounts_for(batch)
+
+  for done, marker in @used {
+    invariant @dropped.size
+      == old @dropped.size + @used[..done].count(m => is_unreliable(flaw, tallies[m], thresholds))
+    invariant every m in 0..batch.marker_names.size {
+      (any one in @dropped { one.marker == batch.marker_names[m] })
+        == (not @used.has(m)
+          or (@used[..done].has(m) and is_unreliable(flaw, tallies[m], thresholds)))
+    }
+
     tally = tallies[marker]
     if is_unreliable(flaw, tally, thresholds) {
       @dropped.push(DroppedMarker { marker: batch.marker_names[marker], flaw, tally })
