@@ -139,6 +139,14 @@ pub fn Batch.trio(self, seedling: SampleId, parents: Parents) -> Trio {
   }
 }
 
+// The readings of a seedling and its stated parents, for the claims.
+pub spec fn Batch.stated_trio(self, id: Int) -> Trio? {
+  sample = try @samples.get(id)
+  parents = try sample.parents
+  (mother, father) = (try @samples.get(parents.mother), try @samples.get(parents.father))
+  Trio { seedling: sample.readings, mother: mother.readings, father: father.readings }
+}
+
 pub spec fn Batch.has_parents(self, sample: Sample, mother: Str, father: Str) -> Bool {
   sample.parents is some(parents)
     and @samples.get(parents.mother)?.name == mother

@@ -35,7 +35,7 @@ pub data Finding {
 
 pub fn check(batch: Batch, thresholds: Thresholds = Thresholds {}) -> Report {
   claim result.findings.size == batch.samples.size
-  claim result.panel.accounts_for(batch)
+  claim result.panel.accounts_for(batch) and result.panel.is_fair(batch, thresholds)
   claim are_sound(result.findings, batch, result.panel.used, result.rotations.moves, thresholds)
 
   (panel, rotations) = screen(batch, thresholds)
@@ -98,7 +98,7 @@ spec fn is_sound(
 // A turned tray can make good markers look bad, and bad markers can hide a turned tray. So the
 // trays are tested both before and after markers are dropped for mismatching.
 fn screen(batch: Batch, thresholds: Thresholds) -> (Panel, Rotations) {
-  claim result.0.accounts_for(batch)
+  claim result.0.accounts_for(batch) and result.0.is_fair(batch, thresholds)
 
   var panel = Panel(batch)
   panel.drop_failing(batch, thresholds)

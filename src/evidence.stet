@@ -134,7 +134,7 @@ pub spec fn Trio.fits_cross(self, marker: Marker) -> Bool {
     and child.could_come_from(mother, father)
 }
 
-spec fn differs(parent: [Reading], other: [Reading], marker: Marker) -> Bool {
+pub spec fn differs(parent: [Reading], other: [Reading], marker: Marker) -> Bool {
   parent.get(marker) is some(:called(a))
     and other.get(marker) is some(:called(b))
     and ((a.low != b.low and a.low != b.high) or (a.high != b.low and a.high != b.high))

@@ -1,8 +1,8 @@
 // What is proved about a seedling's verdict, in terms of its counts and of the readings themselves.
 // The spec functions here share no arithmetic with `judge`, so that one slip can't change both.
-import ./evidence { Evidence, Marker, Tally, Trio }
+import ./evidence { Evidence, Marker, Tally, Trio, differs }
 import ./thresholds { Thresholds }
-import ./verdict { Verdict, judge }
+import ./verdict { Origins, Verdict, judge }
 
 // A seedling gets each firm verdict just when its counts show it, and is otherwise undecided.
 pub spec fn is_due(verdict: Verdict, evidence: Evidence, thresholds: Thresholds) -> Bool {
@@ -63,16 +63,38 @@ spec fn is_within_allowance(tally: Tally, thresholds: Thresholds) -> Bool {
   tally.count * 10_000 <= tally.out_of * thresholds.error_allowance.units
 }
 
-// What's left of the count is `min_distinguishing` beyond the allowance, which is rounded down.
 spec fn is_enough(tally: Tally, canceled: Int, thresholds: Thresholds) -> Bool {
-  (tally.count - canceled - thresholds.min_distinguishing + 1) * 10_000
-    > tally.out_of * thresholds.error_allowance.units
+  are_enough(tally.count - canceled, tally.out_of, thresholds)
+}
+
+// The count is `min_distinguishing` or more beyond the allowance, which is rounded down.
+spec fn are_enough(count: Int, out_of: Int, thresholds: Thresholds) -> Bool {
+  (count - thresholds.min_distinguishing + 1) * 10_000 > out_of * thresholds.error_allowance.units
 }
 
 pub proof fn each_verdict_is_due(evidence: Evidence, thresholds: Thresholds) {
   require evidence.has_no_negatives()
 
   claim if judge(evidence, thresholds) returns verdict { is_due(verdict, evidence, thresholds) }
+}
+
+// A seedling is held to whichever of the cross and selfing it mismatches less, or to both if they
+// tie, but never to one that's ruled out.
+pub spec fn held_origins(trio: Trio, markers: [Marker], thresholds: Thresholds) -> Origins {
+  not_cross = markers.count(m => trio.has_all(m) and not trio.fits_cross(m))
+  not_self = markers.count(m => trio.has_pair(m) and not trio.fits_self(m))
+  cross_only = markers.count(m => trio.fits_cross(m) and not trio.fits_self(m))
+  self_only = markers.count(m => trio.has_all(m) and trio.fits_self(m) and not trio.fits_cross(m))
+  father_differs = markers.count(m => trio.has_all(m) and differs(trio.father, trio.mother, m))
+  mother_differs = markers.count(m => trio.has_all(m) and differs(trio.mother, trio.father, m))
+  Origins {
+    cross: not_cross <= not_self
+      and not are_enough(not_cross, markers.count(m => trio.has_all(m)), thresholds)
+      and not are_enough(self_only, mother_differs, thresholds),
+    selfing: not_self <= not_cross
+      and not are_enough(not_self, markers.count(m => trio.has_pair(m)), thresholds)
+      and not are_enough(cross_only, father_differs, thresholds),
+  }
 }
 
 // A true cross has enough markers that selfing can't explain, and few that the cross can't.

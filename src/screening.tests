@@ -30,6 +30,18 @@ test "a marker that mismatches in over a tenth of the seedlings is dropped" {
   expect dropped([mother, father, misread, ("t*36 M F", cross)]) == []
 }
 
+test "a missing reading neither clears a marker nor condemns it" {
+  missing = each("AG*4 _ CC*7", "AG*4 -- CC*7")
+  thresholds = Thresholds { max_marker_failures: 100 }
+  misread = batch_of([mother, father, ("s*4 M F", "AG*4 TT CC*7"), ("t*60 M F", missing)])
+  expect check(misread, thresholds).panel.dropped == [
+    DroppedMarker { marker: "m5", flaw: :often_mismatches, tally: Tally { count: 4, out_of: 4 } },
+  ]
+
+  sound = batch_of([mother, father, ("s*4 M F", cross), ("t*60 M F", missing)])
+  expect check(sound, thresholds).panel.dropped == []
+}
+
 test "selfs, strays and mix-ups don't cost the markers that expose them" {
   others = ("s*30 M F", each("AA*5 CC*7", "AG*2 AA*3 CT*3 CC*4", "GG*5 CC*7"))
   expect dropped([mother, father, others, ("t*5 M F", cross)]) == []
