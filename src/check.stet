@@ -36,6 +36,7 @@ pub data Finding {
 pub fn check(batch: Batch, thresholds: Thresholds = Thresholds {}) -> Report {
   claim result.findings.size == batch.samples.size
   claim result.panel.accounts_for(batch) and result.panel.is_fair(batch, thresholds)
+  claim result.rotations.accounts_for(batch)
   claim are_sound(result.findings, batch, result.panel.used, result.rotations.moves, thresholds)
 
   (panel, rotations) = screen(batch, thresholds)
@@ -99,6 +100,7 @@ spec fn is_sound(
 // trays are tested both before and after markers are dropped for mismatching.
 fn screen(batch: Batch, thresholds: Thresholds) -> (Panel, Rotations) {
   claim result.0.accounts_for(batch) and result.0.is_fair(batch, thresholds)
+  claim result.1.accounts_for(batch)
 
   var panel = Panel(batch)
   panel.drop_failing(batch, thresholds)

@@ -32,14 +32,34 @@ pub data Rotations {
 pub type Moves = Map<SampleId, SampleId?>
 
 pub fn find_rotations(batch: Batch, markers: [Marker], thresholds: Thresholds) -> Rotations {
+  claim result.accounts_for(batch)
+
   var search = Search { batch, markers, thresholds, offspring: offspring_of(batch) }
   var tests = Map<Text, TrayTest>()
 
   // A turned tray of parents spoils the tests of other trays. So the clearest case is taken first,
   // and the rest are tested again with its turn assumed, until nothing more is found.
   loop {
+    invariant identical(search.batch, batch) and search.is_consistent() and search.is_told_by(tests)
+    invariant every tray, _ in tests { batch.trays.has(tray) }
+
     var suspects = List<TrayTest>()
     for tray, _ in batch.trays {
+      invariant search.is_told_by(tests)
+      invariant every name, _ in tests { batch.trays.has(name) }
+      invariant every name, _ in batch.trays {
+        _rest.has(name)
+          or (tests.get(name) is some(tested)
+            and (not suspects.is_empty() or tested.is_suspected == search.turned.has(name)))
+      }
+
+      invariant every i, one in suspects {
+        batch.trays.has(one.tray)
+          and not _rest.has(one.tray)
+          and not search.turned.has(one.tray)
+          and every j in 0..i { suspects[j].tray != one.tray }
+      }
+
       if search.turned.has(tray) { continue }
       best = search.best_turn(tray)
       if best.is_suspected { suspects.push(best) }
@@ -51,10 +71,37 @@ pub fn find_rotations(batch: Batch, markers: [Marker], thresholds: Thresholds) -
     }
 
     suspects.sort_by(suspect => -suspect.gain())
-    for suspect in suspects {
+    for done, suspect in suspects {
+      invariant identical(search.batch, batch)
+        and search.is_consistent()
+        and search.is_told_by(tests)
+      invariant every name, _ in tests { batch.trays.has(name) }
+      invariant every i in done..suspects.size { not search.turned.has(suspects[i].tray) }
+
       tests[suspect.tray] = search.assume_if_suspected(suspect.tray)
     }
   }
+}
+
+// Every tray has one test, and the samples that count as moved are just those on the trays that are
+// reported as rotated, apart from any in a middle well.
+pub spec fn Rotations.accounts_for(self, batch: Batch) -> Bool {
+  (every tray, _ in batch.trays {
+    any tested in @tests { tested.tray == tray }
+  })
+    and (every i, tested in @tests {
+      batch.trays.has(tested.tray) and every j in 0..i { @tests[j].tray != tested.tray }
+    })
+    and every id: SampleId {
+      @moves.has(id) == any tested in @tests {
+        tested.is_suspected and is_turned_with(batch, id, tested.tray)
+      }
+    }
+}
+
+pub spec fn is_turned_with(batch: Batch, id: SampleId, tray: Str) -> Bool {
+  batch.trays.get(tray) is some(layout)
+    and any well, holder in layout { holder == id and not batch.tray_size.is_middle(well) }
 }
 
 // For each label that a suspected turn put another sample under, that sample.
@@ -82,6 +129,18 @@ data Search {
   moves: Moves = Map(),
 }
 
+spec fn Search.is_consistent(self) -> Bool {
+  every id: SampleId {
+    @moves.has(id) == any tray in @turned { is_turned_with(@batch, id, tray) }
+  }
+}
+
+// Each test is under its own tray's name, and the turned trays' tests say that they're suspected.
+spec fn Search.is_told_by(self, tests: Map<Text, TrayTest>) -> Bool {
+  (every tray, tested in tests { tested.tray == tray })
+    and every tray in @turned { tests.get(tray) is some(tested) and tested.is_suspected }
+}
+
 fn offspring_of(batch: Batch) -> List<List<SampleId>> {
   var offspring = List.filled(batch.samples.size, List<SampleId>())
   for id, sample in batch.samples {
@@ -94,6 +153,13 @@ fn offspring_of(batch: Batch) -> List<List<SampleId>> {
 }
 
 fn Search.assume_if_suspected(edit self, tray: Str) -> TrayTest {
+  claim result.tray == tray and identical(@batch, old @batch)
+  claim every name: Text {
+    @turned.has(name) == ((old @turned).has(name) or (name == tray and result.is_suspected))
+  }
+
+  claim if (old self).is_consistent() { @is_consistent() }
+
   best = @best_turn(tray)
   if best.is_suspected {
     @turned.add(tray)
@@ -104,11 +170,15 @@ fn Search.assume_if_suspected(edit self, tray: Str) -> TrayTest {
 }
 
 fn Search.best_turn(self, tray: Str) -> TrayTest {
+  claim result.tray == tray
+
   tests = Turn.all.filter(turn => @batch.tray_size.allows(turn)).map(turn => @try_turn(tray, turn))
   tests.min_by(one => (not one.is_suspected, -one.gain())) else panic("any tray allows a half turn")
 }
 
 fn Search.try_turn(self, tray: Str, turn: Turn) -> TrayTest {
+  claim result.tray == tray
+
   trial = @moves_of(tray, turn)
   var affected = Set.of(trial.keys())
   for id, _ in trial { affected.extend(@offspring[id]) }
@@ -152,9 +222,17 @@ fn TrayTest.explains_trouble(self, thresholds: Thresholds) -> Bool {
 }
 
 fn Search.moves_of(self, tray: Str, turn: Turn) -> Moves {
+  claim every id: SampleId { result.has(id) == is_turned_with(@batch, id, tray) }
+
   layout = @batch.trays.get(tray) else panic("the tray's name came from the batch")
   var moves = Moves()
   for well, id in layout {
+    invariant every other: SampleId {
+      moves.has(other) == any place, holder in layout {
+        holder == other and not _rest.has(place) and not @batch.tray_size.is_middle(place)
+      }
+    }
+
     destination = @batch.tray_size.moved(well, turn)
     if destination != well { moves[id] = layout.get(destination) }
   }

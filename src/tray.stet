@@ -49,12 +49,18 @@ pub fn TraySize.allows(self, turn: Turn) -> Bool { turn == :half or @rows == @co
 pub fn TraySize.moved(self, well: Well, turn: Turn) -> Well {
   require @has(well), @allows(turn)
   claim @has(result)
+  claim (result == well) == @is_middle(well)
 
   match turn {
     :half => Well { row: @rows - 1 - well.row, column: @columns - 1 - well.column }
     :clockwise => Well { row: well.column, column: @rows - 1 - well.row }
     :counterclockwise => Well { row: @columns - 1 - well.column, column: well.row }
   }
+}
+
+// The one well that a turn leaves in place. A tray has one only if both of its sides are odd.
+pub spec fn TraySize.is_middle(self, well: Well) -> Bool {
+  well.row * 2 + 1 == @rows and well.column * 2 + 1 == @columns
 }
 
 pub proof fn a_turn_keeps_wells_apart(size: TraySize, first: Well, second: Well, turn: Turn) {
