@@ -183,3 +183,34 @@ test "strays aren't mended by a turn that only puts their mother in doubt" {
   ]
   expect checked(samples, "2x4", ["a1 a2 a3 a4 b1 b2 b3 b4"]).suspects() == []
 }
+
+test "a turn that faulty markers hid is found once they're dropped" {
+  samples = [
+    ("MA", "AA*5 CC*7 CC*3"),
+    ("FA", "GG*5 CC*7 CC*3"),
+    ("MB", "TT*5 AA*7 CC*3"),
+    ("FB", "CC*5 AA*7 CC*3"),
+    ("a*2 MA FA", "CT*5 AA*7 TT*3"),
+    ("b*2 MB FB", "AG*5 CC*7 TT*3"),
+    ("x*4 MA FA", "AG*5 CC*7 TT CC CC"),
+    ("y*4 MA FA", "AG*5 CC*7 CC TT TT"),
+  ]
+  report = checked(samples, "1x4", ["a1 a2 b1 b2"])
+  expect report.panel.dropped.map(dropped => dropped.marker) == ["m13", "m14", "m15"]
+  expect report.suspects() == ["T1"] and report.verdict("a1") == :mix_up(:rotated_tray)
+}
+
+test "a turn that only a dropped marker speaks for isn't suspected" {
+  samples = [
+    ("M", "AA*5 CC*7 CC"),
+    ("F", "GG*5 CC*7 CC"),
+    ("G", "GG*5 CC*7 TT"),
+    ("a*2 M F", "AG*5 CC*7 CT"),
+    ("b*2 M G", "AG*5 CC*7 CC"),
+  ]
+  expect checked(samples, "1x4", ["a1 a2 b1 b2"]).suspects() == ["T1"]
+
+  report = checked(samples[..] + [("x*4 M F", "AG*5 CC*7 GG")], "1x4", ["a1 a2 b1 b2"])
+  expect report.panel.dropped.map(dropped => dropped.marker) == ["m13"]
+  expect report.suspects() == [] and report.verdict("a1") == :true_cross
+}

@@ -89,6 +89,7 @@ pub fn Panel.drop_mismatching(
   }
 
   claim if (old self).is_fair(batch, thresholds) { @is_fair(batch, thresholds) }
+  claim if @used.size == old @used.size { @used == old @used }
 
   mismatches = count_mismatches(batch, seedlings, @used, thresholds)
   prove every marker in @used { is_within_readings(mismatches[marker], batch, marker) } by {
