@@ -37,6 +37,7 @@ pub fn check(batch: Batch, thresholds: Thresholds = Thresholds {}) -> Report {
   claim result.findings.size == batch.samples.size
   claim result.panel.accounts_for(batch) and result.panel.is_fair(batch, thresholds)
   claim result.rotations.accounts_for(batch)
+  claim result.rotations.is_fair(batch, result.panel.used, thresholds)
   claim identical(result.rotations, find_rotations(batch, result.panel.used, thresholds))
   claim are_sound(result.findings, batch, result.panel.used, result.rotations.moves, thresholds)
 
@@ -101,7 +102,7 @@ spec fn is_sound(
 // trays are tested both before and after markers are dropped for mismatching.
 fn screen(batch: Batch, thresholds: Thresholds) -> (Panel, Rotations) {
   claim result.0.accounts_for(batch) and result.0.is_fair(batch, thresholds)
-  claim result.1.accounts_for(batch)
+  claim result.1.accounts_for(batch) and result.1.is_fair(batch, result.0.used, thresholds)
 
   // No dropped marker has a say in which trays look rotated.
   claim identical(result.1, find_rotations(batch, result.0.used, thresholds))

@@ -3,7 +3,8 @@
 // A test judges the seedlings twice: once as they're labeled, and once with each of the tray's
 // samples given the readings from the well that it would have ended up in.
 import ./batch { Batch, Parents, Sample, SampleId }
-import ./evidence { Marker }
+import ./evidence { Evidence, Marker }
+import ./laws
 import ./thresholds { Thresholds }
 import ./tray { Turn }
 import ./verdict { Verdict, judge }
@@ -32,7 +33,7 @@ pub data Rotations {
 pub type Moves = Map<SampleId, SampleId?>
 
 pub fn find_rotations(batch: Batch, markers: [Marker], thresholds: Thresholds) -> Rotations {
-  claim result.accounts_for(batch)
+  claim result.accounts_for(batch) and result.is_fair(batch, markers, thresholds)
 
   var search = Search { batch, markers, thresholds, offspring: offspring_of(batch) }
   var tests = Map<Text, TrayTest>()
@@ -42,10 +43,15 @@ pub fn find_rotations(batch: Batch, markers: [Marker], thresholds: Thresholds) -
   loop {
     invariant identical(search.batch, batch) and search.is_consistent() and search.is_told_by(tests)
     invariant every tray, _ in tests { batch.trays.has(tray) }
+    invariant search.thresholds == thresholds
+    invariant if are_all_confirmed(batch, markers, thresholds) {
+      search.is_untroubled() and search.turned.is_empty()
+    }
 
     var suspects = List<TrayTest>()
     for tray, _ in batch.trays {
       invariant search.is_told_by(tests)
+      invariant if search.is_untroubled() { suspects.is_empty() }
       invariant every name, _ in tests { batch.trays.has(name) }
       invariant every name, _ in batch.trays {
         _rest.has(name)
@@ -76,6 +82,7 @@ pub fn find_rotations(batch: Batch, markers: [Marker], thresholds: Thresholds) -
         and search.is_consistent()
         and search.is_told_by(tests)
       invariant every name, _ in tests { batch.trays.has(name) }
+      invariant search.thresholds == thresholds
       invariant every i in done..suspects.size { not search.turned.has(suspects[i].tray) }
 
       tests[suspect.tray] = search.assume_if_suspected(suspect.tray)
@@ -97,6 +104,40 @@ pub spec fn Rotations.accounts_for(self, batch: Batch) -> Bool {
         tested.is_suspected and is_turned_with(batch, id, tested.tray)
       }
     }
+}
+
+// A tray is suspected just when its counts meet the thresholds, and none is in a batch whose every
+// seedling is confirmed as it's labeled.
+pub spec fn Rotations.is_fair(
+  self,
+  batch: Batch,
+  markers: [Marker],
+  thresholds: Thresholds,
+) -> Bool {
+  every tested in @tests {
+    tested.follows(thresholds)
+      and not (tested.is_suspected and are_all_confirmed(batch, markers, thresholds))
+  }
+}
+
+spec fn TrayTest.follows(self, thresholds: Thresholds) -> Bool {
+  0 <= @worse
+    and 0 <= @better <= @troubled <= @compared
+    and @is_suspected
+      == (@better - @worse >= thresholds.min_samples
+        and (@better - @worse) * 10_000 >= @troubled * thresholds.min_explained_by_turn.units)
+}
+
+spec fn are_all_confirmed(batch: Batch, markers: [Marker], thresholds: Thresholds) -> Bool {
+  every id in 0..batch.samples.size {
+    if batch.stated_trio(id) is some(trio) {
+      every evidence: Evidence {
+        if trio.is_counted_by(evidence, markers) {
+          laws.shows_cross(evidence, thresholds) or laws.shows_self(evidence, thresholds)
+        }
+      }
+    }
+  }
 }
 
 pub spec fn is_turned_with(batch: Batch, id: SampleId, tray: Str) -> Bool {
@@ -135,9 +176,13 @@ spec fn Search.is_consistent(self) -> Bool {
   }
 }
 
+spec fn Search.is_untroubled(self) -> Bool {
+  @moves.is_empty() and are_all_confirmed(@batch, @markers, @thresholds)
+}
+
 // Each test is under its own tray's name, and the turned trays' tests say that they're suspected.
 spec fn Search.is_told_by(self, tests: Map<Text, TrayTest>) -> Bool {
-  (every tray, tested in tests { tested.tray == tray })
+  (every tray, tested in tests { tested.tray == tray and tested.follows(@thresholds) })
     and every tray in @turned { tests.get(tray) is some(tested) and tested.is_suspected }
 }
 
@@ -153,7 +198,8 @@ fn offspring_of(batch: Batch) -> List<List<SampleId>> {
 }
 
 fn Search.assume_if_suspected(edit self, tray: Str) -> TrayTest {
-  claim result.tray == tray and identical(@batch, old @batch)
+  claim result.tray == tray and result.follows(@thresholds)
+  claim identical(@batch, old @batch) and @thresholds == old @thresholds
   claim every name: Text {
     @turned.has(name) == ((old @turned).has(name) or (name == tray and result.is_suspected))
   }
@@ -170,14 +216,16 @@ fn Search.assume_if_suspected(edit self, tray: Str) -> TrayTest {
 }
 
 fn Search.best_turn(self, tray: Str) -> TrayTest {
-  claim result.tray == tray
+  claim result.tray == tray and result.follows(@thresholds)
+  claim if @is_untroubled() { not result.is_suspected }
 
   tests = Turn.all.filter(turn => @batch.tray_size.allows(turn)).map(turn => @try_turn(tray, turn))
   tests.min_by(one => (not one.is_suspected, -one.gain())) else panic("any tray allows a half turn")
 }
 
 fn Search.try_turn(self, tray: Str, turn: Turn) -> TrayTest {
-  claim result.tray == tray
+  claim result.tray == tray and result.follows(@thresholds)
+  claim if @is_untroubled() { not result.is_suspected }
 
   trial = @moves_of(tray, turn)
   var affected = Set.of(trial.keys())
@@ -185,6 +233,10 @@ fn Search.try_turn(self, tray: Str, turn: Turn) -> TrayTest {
 
   var outcome = TrayTest { tray, turn }
   for id in affected {
+    invariant outcome.tray == tray and 0 <= outcome.worse
+    invariant 0 <= outcome.better <= outcome.troubled <= outcome.compared
+    invariant if @is_untroubled() { outcome.better == 0 }
+
     before = @fit(id, Map()) else continue
     after = @fit(id, trial) else continue
     outcome.compared += 1
@@ -246,13 +298,17 @@ type Fit = ruled_out | conflicting | unclear | confirmed
 
 // Returns none if the sample isn't a seedling, or has too few readings to judge.
 fn Search.fit(self, id: SampleId, trial: Moves) -> Fit? {
+  claim if trial.is_empty() and @is_untroubled() { result is none | some(:confirmed) }
+
   parents = try @batch.samples[id].parents
   trio = @batch.trio(try @label(id, trial), Parents {
     mother: try @label(parents.mother, trial),
     father: try @label(parents.father, trial),
   })
 
-  fit_of(judge(trio.evidence(@markers), @thresholds))
+  evidence = trio.evidence(@markers)
+  proof laws.each_verdict_is_due(evidence, @thresholds)
+  fit_of(judge(evidence, @thresholds))
 }
 
 fn Search.label(self, id: SampleId, trial: Moves) -> SampleId? {
