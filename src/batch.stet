@@ -141,8 +141,11 @@ pub fn Batch.trio(self, seedling: SampleId, parents: Parents) -> Trio {
 
 // The readings of a seedling and its stated parents, for the claims.
 pub spec fn Batch.stated_trio(self, id: Int) -> Trio? {
+  @trio_of(id, try (try @samples.get(id)).parents)
+}
+
+pub spec fn Batch.trio_of(self, id: Int, parents: Parents) -> Trio? {
   sample = try @samples.get(id)
-  parents = try sample.parents
   (mother, father) = (try @samples.get(parents.mother), try @samples.get(parents.father))
   Trio { seedling: sample.readings, mother: mother.readings, father: father.readings }
 }

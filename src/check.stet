@@ -1,6 +1,6 @@
 // The library's entry point, which gives every sample in a batch its verdict.
-import ./alternatives { Alternatives, Cross }
-import ./batch { Batch, SampleId }
+import ./alternatives { Alternatives, Cross, is_another_origin }
+import ./batch { Batch, Parents, SampleId }
 import ./evidence { Evidence, Marker, Tally, Trio }
 import ./follow_up { FollowUp, plan_follow_up }
 import ./laws
@@ -77,13 +77,19 @@ spec fn are_sound(
 spec fn is_sound(
   finding: Finding,
   batch: Batch,
-  id: Int,
+  id: SampleId,
   markers: [Marker],
   moves: Moves,
   thresholds: Thresholds,
 ) -> Bool {
   sample = batch.samples.get(id) else return false
   if finding.sample != sample.name { return false }
+  if not every cross in finding.also_fits {
+    is_believable(cross, batch, id, markers, moves, thresholds)
+  } {
+    return false
+  }
+
   if moves.has(id) and finding.verdict is not :mix_up(_) { return false }
 
   parents = sample.parents else return finding.evidence is none and finding.verdict != :true_cross
@@ -96,6 +102,22 @@ spec fn is_sound(
       or (laws.earns_true_cross(trio, markers, thresholds)
         and not moves.has(parents.mother)
         and not moves.has(parents.father)))
+}
+
+// The seedling would pass as a true cross of these two plants, and no suspected turn moved either.
+spec fn is_believable(
+  cross: Cross,
+  batch: Batch,
+  id: SampleId,
+  markers: [Marker],
+  moves: Moves,
+  thresholds: Thresholds,
+) -> Bool {
+  any parents: Parents {
+    is_another_origin(cross, parents, batch, id, markers, thresholds)
+      and not moves.has(parents.mother)
+      and not moves.has(parents.father)
+  }
 }
 
 // A turned tray can make good markers look bad, and bad markers can hide a turned tray. So the
@@ -133,6 +155,7 @@ fn examine(
   alternatives: Alternatives,
   thresholds: Thresholds,
 ) -> Finding {
+  proved require alternatives.is_for(batch, markers, moves, thresholds)
   claim is_sound(result, batch, id, markers, moves, thresholds)
 
   sample = batch.samples[id]

@@ -214,3 +214,15 @@ test "a turn that only a dropped marker speaks for isn't suspected" {
   expect report.panel.dropped.map(dropped => dropped.marker) == ["m13"]
   expect report.suspects() == [] and report.verdict("a1") == :true_cross
 }
+
+test "a plant on a turned tray isn't named as a source of pollen, or as another cross's parent" {
+  samples = parents
+    + [("a*2 MA FA", cross_b), ("b*2 MB FB", cross_a), ("X", "TT*5 CC*7"), ("t X FA", "GT*5 CC*7")]
+    + [("stray MA FA", "AT*5 CC*7"), ("swapped MA FA", "GT*5 CC*7")]
+  is_on_tray = each(false, true)
+  report = checked(samples, "1x6", ["{if is_on_tray { "X" } else { "_" }} a1 a2 b1 b2 _"])
+  expect report.suspects() == ["T1"]
+  for finding in report.findings.last_items(2) {
+    expect finding.also_fits.any(one => one.mother == "X" or one.father == "X") == not is_on_tray
+  }
+}
