@@ -1,9 +1,10 @@
 // The library's entry point, which gives every sample in a batch its verdict.
-import ./alternatives { Alternatives, Cross, is_another_origin }
-import ./batch { Batch, Parents, SampleId }
-import ./evidence { Evidence, Marker, Tally, Trio }
+import ./alternatives { Alternatives, Cross }
+import ./batch { Batch, SampleId }
+import ./evidence { Evidence, Marker, Tally }
 import ./follow_up { FollowUp, plan_follow_up }
 import ./laws
+import ./report_laws { are_sound, is_sound }
 import ./rotation { Moves, Rotations, find_rotations, moves_a_parent }
 import ./screening { Panel }
 import ./thresholds { Thresholds }
@@ -62,64 +63,6 @@ pub fn check(batch: Batch, thresholds: Thresholds = Thresholds {}) -> Report {
   Report { findings, panel, rotations }
 }
 
-spec fn are_sound(
-  findings: [Finding],
-  batch: Batch,
-  markers: [Marker],
-  moves: Moves,
-  thresholds: Thresholds,
-) -> Bool {
-  every id, finding in findings { is_sound(finding, batch, id, markers, moves, thresholds) }
-}
-
-// A finding is under its sample's own label, and has that sample's own counts. It's a true cross
-// only if those earn it, and if no suspected rotation touches the sample or its parents.
-spec fn is_sound(
-  finding: Finding,
-  batch: Batch,
-  id: SampleId,
-  markers: [Marker],
-  moves: Moves,
-  thresholds: Thresholds,
-) -> Bool {
-  sample = batch.samples.get(id) else return false
-  if finding.sample != sample.name { return false }
-  if not every cross in finding.also_fits {
-    is_believable(cross, batch, id, markers, moves, thresholds)
-  } {
-    return false
-  }
-
-  if moves.has(id) and finding.verdict is not :mix_up(_) { return false }
-
-  parents = sample.parents else return finding.evidence is none and finding.verdict != :true_cross
-  mother = batch.samples.get(parents.mother) else return false
-  father = batch.samples.get(parents.father) else return false
-  evidence = finding.evidence else return false
-  trio = Trio { seedling: sample.readings, mother: mother.readings, father: father.readings }
-  trio.is_counted_by(evidence, markers)
-    and (finding.verdict != :true_cross
-      or (laws.earns_true_cross(trio, markers, thresholds)
-        and not moves.has(parents.mother)
-        and not moves.has(parents.father)))
-}
-
-// The seedling would pass as a true cross of these two plants, and no suspected turn moved either.
-spec fn is_believable(
-  cross: Cross,
-  batch: Batch,
-  id: SampleId,
-  markers: [Marker],
-  moves: Moves,
-  thresholds: Thresholds,
-) -> Bool {
-  any parents: Parents {
-    is_another_origin(cross, parents, batch, id, markers, thresholds)
-      and not moves.has(parents.mother)
-      and not moves.has(parents.father)
-  }
-}
-
 // A turned tray can make good markers look bad, and bad markers can hide a turned tray. So the
 // trays are tested both before and after markers are dropped for mismatching.
 fn screen(batch: Batch, thresholds: Thresholds) -> (Panel, Rotations) {
@@ -157,6 +100,7 @@ fn examine(
 ) -> Finding {
   proved require alternatives.is_for(batch, markers, moves, thresholds)
   claim is_sound(result, batch, id, markers, moves, thresholds)
+  claim result.verdict is not :parent | :mix_up(:not_mother_of_seedlings)
 
   sample = batch.samples[id]
   var finding = Finding {
@@ -177,8 +121,9 @@ fn examine(
 
   explanation = alternatives.explain(id, parents, judge(evidence, thresholds))
 
-  // This is the only place where a verdict can become a true cross.
-  proof laws.a_true_cross_is_earned(trio, markers, evidence, thresholds)
+  // This is the only place where a seedling is judged on its readings.
+  proof laws.each_verdict_is_due(evidence, thresholds)
+  proof laws.each_verdict_is_fair(trio, markers, evidence, thresholds)
   finding.verdict = explanation.verdict
   finding.also_fits = explanation.also_fits
   if finding.verdict is :undecided(_) {

@@ -16,6 +16,7 @@ pub spec fn is_due(verdict: Verdict, evidence: Evidence, thresholds: Thresholds)
       | :mix_up(:not_from_mother)
       | :undecided(:too_few_markers | :too_few_distinguishing)
       | :undecided(:conflicting_markers | :stray_or_mix_up)
+    and (verdict != :undecided(:stray_or_mix_up) or shows_neither(evidence, thresholds))
 }
 
 pub spec fn shows_cross(evidence: Evidence, thresholds: Thresholds) -> Bool {
@@ -198,4 +199,61 @@ pub proof fn a_clear_cross_is_accepted(
   prove evidence.self_only.count == 0
   prove evidence.self_only.out_of >= 0
   prove evidence.cross_only.out_of >= 0
+}
+
+// The laws above in one, so that they can be claimed of a finding. These are the wrongs that would
+// cost a breeder a good seedling, or leave a bad one in the program.
+pub spec fn is_fair(
+  verdict: Verdict,
+  trio: Trio,
+  markers: [Marker],
+  thresholds: Thresholds,
+) -> Bool {
+  reads_as_self = every m in markers { not trio.has_pair(m) or trio.fits_self(m) }
+  reads_as_cross = every m in markers { not trio.has_pair(m) or trio.fits_cross(m) }
+  (verdict != :true_cross or earns_true_cross(trio, markers, thresholds))
+    and (verdict != :self_pollination or earns_self(trio, markers, thresholds))
+    and (not reads_as_self or verdict is :self_pollination | :undecided(_))
+    and (not reads_as_cross or verdict is :true_cross | :undecided(_))
+    and (not (reads_as_cross and has_enough_for_cross(trio, markers, thresholds))
+      or verdict == :true_cross)
+}
+
+spec fn has_enough_for_cross(trio: Trio, markers: [Marker], thresholds: Thresholds) -> Bool {
+  distinguishing = markers.count(m => trio.fits_cross(m) and not trio.fits_self(m))
+  could_distinguish = markers.count(m => trio.has_all(m) and differs(trio.father, trio.mother, m))
+  markers.count(m => trio.has_all(m)) >= thresholds.min_markers
+    and (distinguishing - thresholds.min_distinguishing) * 10_000
+      >= could_distinguish * thresholds.error_allowance.units
+}
+
+pub proof fn each_verdict_is_fair(
+  trio: Trio,
+  markers: [Marker],
+  evidence: Evidence,
+  thresholds: Thresholds,
+) {
+  require trio.is_counted_by(evidence, markers)
+
+  claim if judge(evidence, thresholds) returns verdict {
+    is_fair(verdict, trio, markers, thresholds)
+      and (verdict is not :stray_pollen | :undecided(:stray_or_mix_up)
+        or is_fair(:mix_up(:fits_another_cross), trio, markers, thresholds))
+  }
+
+  each_verdict_is_due(evidence, thresholds)
+  a_true_cross_is_earned(trio, markers, evidence, thresholds)
+  a_self_is_earned(trio, markers, evidence, thresholds)
+  if every m in markers { not trio.has_pair(m) or trio.fits_self(m) } {
+    a_self_is_never_accepted(trio, markers, evidence, thresholds)
+    prove evidence.against_self.count == 0 and evidence.cross_only.count == 0
+  }
+
+  if every m in markers { not trio.has_pair(m) or trio.fits_cross(m) } {
+    a_cross_is_never_rejected(trio, markers, evidence, thresholds)
+    prove evidence.against_cross.count == 0 and evidence.self_only.count == 0
+    if has_enough_for_cross(trio, markers, thresholds) {
+      a_clear_cross_is_accepted(trio, markers, evidence, thresholds)
+    }
+  }
 }
