@@ -30,6 +30,9 @@ pub type Batch {
   claim every id, sample in @samples { @ids.get(sample.name) == id }
   claim every name, id in @ids { id < @samples.size and @samples[id].name == name }
   claim every sample in @samples { sample.readings.size == @marker_names.size }
+  claim every sample in @samples {
+    if sample.parents is some(parents) { parents.mother != parents.father }
+  }
 
 pub type BatchError =
   | blank_name

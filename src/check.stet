@@ -4,7 +4,10 @@ import ./batch { Batch, SampleId }
 import ./evidence { Evidence, Marker, Tally }
 import ./follow_up { FollowUp, plan_follow_up }
 import ./laws
-import ./report_laws { are_sound, is_sound }
+import ./report_laws {
+  are_sound, counts_offspring, is_disowned, counts_in, speaks_against, vouches_for, is_mother,
+  is_offspring_tally, is_sound, judges_mothers, verdicts_follow_counts,
+}
 import ./rotation { Moves, Rotations, find_rotations, moves_a_parent }
 import ./screening { Panel }
 import ./thresholds { Thresholds }
@@ -41,6 +44,8 @@ pub fn check(batch: Batch, thresholds: Thresholds = Thresholds {}) -> Report {
   claim result.rotations.is_fair(batch, result.panel.used, thresholds)
   claim identical(result.rotations, find_rotations(batch, result.panel.used, thresholds))
   claim are_sound(result.findings, batch, result.panel.used, result.rotations.moves, thresholds)
+  claim judges_mothers(result.findings, batch, result.rotations.moves, thresholds)
+  claim counts_offspring(result.findings, batch)
 
   (panel, rotations) = screen(batch, thresholds)
   alternatives = Alternatives(batch, panel.used, rotations, thresholds)
@@ -49,16 +54,12 @@ pub fn check(batch: Batch, thresholds: Thresholds = Thresholds {}) -> Report {
     findings.push(examine(batch, id, panel.used, rotations.moves, alternatives, thresholds))
   }
 
-  families = families_of(findings, batch)
   identities = rotations.identities()
   for id in 0..findings.size {
-    findings[id].review_as_parent(families[id], thresholds)
     findings[id].likely_identity = identities.get(id).map(other => batch.samples[other].name)
   }
 
-  // The review may have overturned a true cross, so the families are counted again for the report.
-  reviewed = families_of(findings, batch)
-  for id in 0..findings.size { findings[id].offspring = reviewed[id].offspring }
+  review_parents(edit findings, batch, panel.used, rotations.moves, thresholds)
 
   Report { findings, panel, rotations }
 }
@@ -133,6 +134,55 @@ fn examine(
   finding
 }
 
+// Judges each sample as a parent, and tallies its seedlings.
+fn review_parents(
+  edit findings: List<Finding>,
+  batch: Batch,
+  markers: [Marker],
+  moves: Moves,
+  thresholds: Thresholds,
+) {
+  proved require are_sound(findings, batch, markers, moves, thresholds)
+  proved require every finding in findings { finding.verdict != :mix_up(:not_mother_of_seedlings) }
+  claim are_sound(findings, batch, markers, moves, thresholds)
+  claim judges_mothers(findings, batch, moves, thresholds)
+  claim counts_offspring(findings, batch)
+
+  families = families_of(findings, batch)
+  spec counts = counts_in(findings)
+  prove every id, family in families {
+    family.disowns_mother(thresholds) == is_disowned(id, counts, batch, moves, thresholds)
+  } by {
+    a_family_speaks_by_its_counts(family, id, findings, batch, markers, moves, thresholds)
+  }
+
+  for id in 0..findings.size {
+    invariant are_sound(findings, batch, markers, moves, thresholds)
+    invariant every i, finding in findings { finding.evidence == counts[i] }
+    invariant every i, finding in findings {
+      (finding.verdict == :mix_up(:not_mother_of_seedlings))
+        == (i < id and is_disowned(i, counts, batch, moves, thresholds))
+    }
+
+    findings[id].review_as_parent(families[id], thresholds)
+  }
+
+  // The review may have overturned a true cross, so the families are counted again for the report.
+  reviewed = families_of(findings, batch)
+  spec judged = findings
+  for id in 0..findings.size {
+    invariant findings.size == judged.size
+    invariant every i, finding in findings {
+      identical(finding, Finding { ..judged[i], offspring: finding.offspring })
+        and (i >= id or finding.offspring == reviewed[i].offspring)
+    }
+
+    findings[id].offspring = reviewed[id].offspring
+  }
+
+  prove counts_in(findings) == counts
+}
+
 // How the seedlings that name a sample as a parent were judged.
 data Family { offspring: Tally = Tally {}, borne: Int = 0, disowned: Int = 0, selfed: Int = 0 }
 
@@ -148,8 +198,14 @@ fn Finding.review_as_parent(edit self, family: Family, thresholds: Thresholds) {
 }
 
 fn families_of(findings: [Finding], batch: Batch) -> List<Family> {
+  claim result.size == findings.size
+  claim every id, family in result { family.is_of(id, findings, batch) }
+
   var families = List.filled(findings.size, Family {})
   for id, finding in findings {
+    invariant families.size == findings.size
+    invariant every i, one in families { one.is_of(i, findings[..id], batch) }
+
     parents = batch.samples[id].parents else continue
     families[parents.father].offspring.add(finding.verdict == :true_cross)
 
@@ -163,7 +219,46 @@ fn families_of(findings: [Finding], batch: Batch) -> List<Family> {
   families
 }
 
+spec fn Family.is_of(self, id: Int, findings: [Finding], batch: Batch) -> Bool {
+  all = range_list(0, findings.size)
+  is_offspring_tally(@offspring, id, findings, batch)
+    and @borne == all.count(child => is_mother(batch, id, child))
+    and @disowned == all.count(
+      child => is_mother(batch, id, child) and findings[child].verdict == :mix_up(:not_from_mother)
+    )
+    and @selfed == all.count(
+      child => is_mother(batch, id, child) and findings[child].verdict == :self_pollination
+    )
+}
+
 fn Family.disowns_mother(self, thresholds: Thresholds) -> Bool {
   is_vouched_for = @offspring.count > 0 or @selfed > 0
   not is_vouched_for and @disowned >= thresholds.min_samples and @disowned * 2 > @borne
+}
+
+proof fn a_family_speaks_by_its_counts(
+  family: Family,
+  id: Int,
+  findings: [Finding],
+  batch: Batch,
+  markers: [Marker],
+  moves: Moves,
+  thresholds: Thresholds,
+) {
+  require family.is_of(id, findings, batch), are_sound(findings, batch, markers, moves, thresholds)
+  require every finding in findings { finding.verdict != :mix_up(:not_mother_of_seedlings) }
+
+  claim if family.disowns_mother(thresholds) returns disowns {
+    disowns == is_disowned(id, counts_in(findings), batch, moves, thresholds)
+  }
+
+  verdicts_follow_counts(id, findings, batch, markers, moves, thresholds)
+  counts = counts_in(findings)
+  all = range_list(0, counts.size)
+  prove family.disowned
+    == all.count(child => speaks_against(id, child, counts[child], batch, moves, thresholds))
+  vouching = all.count(child => vouches_for(id, child, counts[child], batch, moves, thresholds))
+  prove family.offspring.count <= vouching
+  prove family.selfed <= vouching
+  prove vouching <= family.offspring.count + family.selfed
 }

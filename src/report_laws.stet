@@ -2,7 +2,7 @@
 import ./alternatives { Cross, is_another_origin }
 import ./batch { Batch, Parents, SampleId }
 import ./check { Finding }
-import ./evidence { Evidence, Marker, Trio }
+import ./evidence { Evidence, Marker, Tally }
 import ./laws
 import ./rotation { Moves }
 import ./thresholds { Thresholds }
@@ -55,7 +55,7 @@ spec fn has_right_verdict(
   thresholds: Thresholds,
 ) -> Bool {
   verdict = finding.verdict
-  if verdict == :mix_up(:not_mother_of_seedlings) { return true }
+  if verdict == :mix_up(:not_mother_of_seedlings) { return true }  // See `judges_mothers`.
   if moves.has(id) { return verdict == :mix_up(:rotated_tray) }
 
   parents = batch.samples.get(id)?.parents else return verdict is :parent | :no_pedigree
@@ -95,5 +95,118 @@ spec fn is_believable(
     is_another_origin(cross, parents, batch, id, markers, thresholds)
       and not moves.has(parents.mother)
       and not moves.has(parents.father)
+  }
+}
+
+// A sample is suspected on its seedlings' word just when they rule it out as their mother.
+pub spec fn judges_mothers(
+  findings: [Finding],
+  batch: Batch,
+  moves: Moves,
+  thresholds: Thresholds,
+) -> Bool {
+  every id, finding in findings {
+    (finding.verdict == :mix_up(:not_mother_of_seedlings))
+      == is_disowned(id, counts_in(findings), batch, moves, thresholds)
+  }
+}
+
+pub spec fn counts_in(findings: [Finding]) -> [Evidence?] {
+  findings.map(finding => finding.evidence)
+}
+
+// Enough of her seedlings rule her out, and they're over half of them, and none vouches for her.
+pub spec fn is_disowned(
+  id: Int,
+  counts: [Evidence?],
+  batch: Batch,
+  moves: Moves,
+  thresholds: Thresholds,
+) -> Bool {
+  all = range_list(0, counts.size)
+  borne = all.count(child => is_mother(batch, id, child))
+  against = all.count(child => speaks_against(id, child, counts[child], batch, moves, thresholds))
+  vouching = all.count(child => vouches_for(id, child, counts[child], batch, moves, thresholds))
+  against >= thresholds.min_samples and against * 2 > borne and vouching == 0
+}
+
+pub spec fn speaks_against(
+  id: Int,
+  child: Int,
+  counts: Evidence?,
+  batch: Batch,
+  moves: Moves,
+  thresholds: Thresholds,
+) -> Bool {
+  evidence = counts else return false
+  is_clear_of(moves, batch, child)
+    and is_mother(batch, id, child)
+    and laws.shows_wrong_mother(evidence, thresholds)
+}
+
+pub spec fn vouches_for(
+  id: Int,
+  child: Int,
+  counts: Evidence?,
+  batch: Batch,
+  moves: Moves,
+  thresholds: Thresholds,
+) -> Bool {
+  evidence = counts else return false
+  is_cross = laws.shows_cross(evidence, thresholds)
+  is_clear_of(moves, batch, child)
+    and ((is_mother(batch, id, child) and (is_cross or laws.shows_self(evidence, thresholds)))
+      or (is_father(batch, id, child) and is_cross))
+}
+
+// No suspected rotation moved this seedling or either of its parents.
+spec fn is_clear_of(moves: Moves, batch: Batch, child: Int) -> Bool {
+  0 <= child < batch.samples.size
+    and batch.samples[child].parents is some(parents)
+    and not (moves.has(child) or moves.has(parents.mother) or moves.has(parents.father))
+}
+
+// Each parent's tally agrees with its seedlings' own lines in the report.
+pub spec fn counts_offspring(findings: [Finding], batch: Batch) -> Bool {
+  every id, finding in findings { is_offspring_tally(finding.offspring, id, findings, batch) }
+}
+
+pub spec fn is_offspring_tally(tally: Tally, id: Int, findings: [Finding], batch: Batch) -> Bool {
+  all = range_list(0, findings.size)
+  tally.out_of == all.count(child => is_parent(batch, id, child))
+    and tally.count
+      == all.count(child => is_parent(batch, id, child) and findings[child].verdict == :true_cross)
+}
+
+pub spec fn is_parent(batch: Batch, id: Int, child: Int) -> Bool {
+  is_mother(batch, id, child) or is_father(batch, id, child)
+}
+
+pub spec fn is_mother(batch: Batch, id: Int, child: Int) -> Bool {
+  batch.samples.get(child)?.parents is some(parents) and parents.mother == id
+}
+
+spec fn is_father(batch: Batch, id: Int, child: Int) -> Bool {
+  batch.samples.get(child)?.parents is some(parents) and parents.father == id
+}
+
+// Until the parents are reviewed, a seedling's verdict says what its counts say of its parents.
+pub proof fn verdicts_follow_counts(
+  id: Int,
+  findings: [Finding],
+  batch: Batch,
+  markers: [Marker],
+  moves: Moves,
+  thresholds: Thresholds,
+) {
+  require are_sound(findings, batch, markers, moves, thresholds)
+  require every finding in findings { finding.verdict != :mix_up(:not_mother_of_seedlings) }
+
+  claim every child, finding in findings {
+    speaks_against(id, child, finding.evidence, batch, moves, thresholds)
+        == (is_mother(batch, id, child) and finding.verdict == :mix_up(:not_from_mother))
+      and vouches_for(id, child, finding.evidence, batch, moves, thresholds)
+        == ((is_parent(batch, id, child) and finding.verdict == :true_cross)
+          or (is_mother(batch, id, child) and finding.verdict == :self_pollination))
   }
 }
