@@ -9,7 +9,7 @@ import ./report_laws {
   is_offspring_tally, is_sound, judges_mothers, verdicts_follow_counts,
 }
 import ./rotation { Moves, Rotations, find_rotations, moves_a_parent }
-import ./screening { Panel }
+import ./screening { Panel, is_selection }
 import ./thresholds { Thresholds }
 import ./verdict { Verdict, judge }
 
@@ -100,6 +100,7 @@ fn examine(
   thresholds: Thresholds,
 ) -> Finding {
   proved require alternatives.is_for(batch, markers, moves, thresholds)
+  proved require is_selection(markers, batch.marker_names.size)
   claim is_sound(result, batch, id, markers, moves, thresholds)
   claim result.verdict is not :parent | :mix_up(:not_mother_of_seedlings)
 

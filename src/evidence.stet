@@ -112,7 +112,7 @@ pub spec fn Trio.has_all(self, marker: Marker) -> Bool {
   @has_pair(marker) and @father.get(marker) is some(:called(_))
 }
 
-spec fn Trio.fits_mother(self, marker: Marker) -> Bool {
+pub spec fn Trio.fits_mother(self, marker: Marker) -> Bool {
   @seedling.get(marker) is some(:called(child))
     and @mother.get(marker) is some(:called(mother))
     and (child.low == mother.low

@@ -1,6 +1,10 @@
 // Works out which markers the lab should run next on a seedling that's undecided.
-import ./evidence { Evidence, Marker, Trio }
-import ./genotype { Genotype }
+part proofs/follow_up
+
+import ./evidence { Evidence, Marker, Trio, differs }
+import ./genotype { Genotype, Reading }
+import ./laws
+import ./screening { is_selection }
 import ./thresholds { Thresholds }
 import ./verdict { Origins, Verdict, judge, likeliest_origins }
 
@@ -20,8 +24,12 @@ pub fn plan_follow_up(
   names: [Text],
   thresholds: Thresholds,
 ) -> FollowUp {
+  proved require is_selection(markers, names.size) and are_distinct(names)
+  claim result.is_sound(trio, markers, names, thresholds)
+
   evidence = trio.evidence(markers)
   origins = likeliest_origins(evidence, thresholds)
+  prove origins == laws.held_origins(trio, markers, thresholds)
   var targets = List<Target>()
   if origins.cross { targets.push(:cross) }
   if origins.selfing { targets.push(:selfing) }
@@ -33,13 +41,116 @@ pub fn plan_follow_up(
   spares = markers
     .filter_map(marker => spare(trio, marker))
     .sorted_by(one => (Int(one.power()), trio.seedling[one.marker] == :failed))
+  prove are_spares(spares, trio, markers)
   if count_needed(evidence, spares, targets, thresholds) is some(needed) {
     extra_markers = spares[..needed].map(one => names[one.marker])
+    prove every target in targets {
+      would_confirm(extra_markers, target, trio, markers, names, thresholds)
+    } by {
+      the_named_markers_confirm(
+        spares[..needed],
+        extra_markers,
+        target,
+        trio,
+        markers,
+        names,
+        evidence,
+        thresholds,
+      )
+    }
+
     return FollowUp { extra_markers, would_settle: true, repeat_markers }
   }
 
   hopeful = spares.filter(one => one.power() != :never_tells)
   FollowUp { extra_markers: hopeful.map(one => names[one.marker]), repeat_markers }
+}
+
+// Only markers in use are named. Each extra one is unread in the seedling and was read in both
+// parents, and if they're said to settle it, they confirm each origin that it's held to.
+pub spec fn FollowUp.is_sound(
+  self,
+  trio: Trio,
+  markers: [Marker],
+  names: [Text],
+  thresholds: Thresholds,
+) -> Bool {
+  origins = laws.held_origins(trio, markers, thresholds)
+  (every name in @extra_markers {
+    any m in markers { names.get(m) == name and could_be_added(trio, m) }
+  })
+    and (every name in @repeat_markers {
+      any m in markers { names.get(m) == name and trio.has_pair(m) }
+    })
+    and if @would_settle {
+      (origins.cross or origins.selfing)
+        and (not origins.cross
+          or would_confirm(@extra_markers, :cross, trio, markers, names, thresholds))
+        and (not origins.selfing
+          or would_confirm(@extra_markers, :selfing, trio, markers, names, thresholds))
+    }
+}
+
+spec fn could_be_added(trio: Trio, marker: Marker) -> Bool {
+  trio.seedling.get(marker) is some(:failed | :not_run)
+    and trio.mother.get(marker) is some(:called(_))
+    and trio.father.get(marker) is some(:called(_))
+}
+
+// Whichever letters a seedling of this origin has at the extra markers, its counts then show it.
+spec fn would_confirm(
+  extra_markers: [Text],
+  target: Target,
+  trio: Trio,
+  markers: [Marker],
+  names: [Text],
+  thresholds: Thresholds,
+) -> Bool {
+  every readings: List<Reading> {
+    every evidence: Evidence {
+      later = Trio { ..trio, seedling: readings }
+      if is_reread(later, trio, extra_markers, target, markers, names)
+          and later.is_counted_by(evidence, markers) {
+        target.is_shown_by(evidence, thresholds)
+      }
+    }
+  }
+}
+
+// The extra markers have been read, and fit the origin. The other readings are as they were.
+spec fn is_reread(
+  later: Trio,
+  trio: Trio,
+  extra_markers: [Text],
+  target: Target,
+  markers: [Marker],
+  names: [Text],
+) -> Bool {
+  every m in markers {
+    if names.get(m) is some(name) and extra_markers.has(name) {
+      target.fits(later, m)
+    } else {
+      later.seedling.get(m) == trio.seedling.get(m)
+    }
+  }
+}
+
+spec fn Target.fits(self, trio: Trio, marker: Marker) -> Bool {
+  if self == :cross { trio.fits_cross(marker) } else { trio.fits_self(marker) }
+}
+
+spec fn Target.is_shown_by(self, evidence: Evidence, thresholds: Thresholds) -> Bool {
+  if self == :cross {
+    laws.shows_cross(evidence, thresholds)
+  } else {
+    laws.shows_self(evidence, thresholds)
+  }
+}
+
+pub spec fn are_distinct(names: [Text]) -> Bool {
+  every i in 0..names.size {
+    every j in 0..i { names[j] != names[i] }
+  }
 }
 
 fn is_disputed(trio: Trio, marker: Marker, origins: Origins) -> Bool {
@@ -96,15 +207,37 @@ fn count_needed(
   targets: [Target],
   thresholds: Thresholds,
 ) -> Size? {
+  proved require evidence.has_no_negatives()
+  claim if result is some(needed) {
+    needed <= spares.size and not targets.is_empty() and every target in targets {
+      is_forecast_to_show(target, evidence, spares[..needed], thresholds)
+    }
+  }
+
   if targets.is_empty() { return none }
 
   var forecasts = targets.map(target => (target, evidence))
   for index, one in spares {
-    for edit (target, forecast) in forecasts {
+    invariant forecasts.size == targets.size
+    invariant every i, pair in forecasts {
+      pair.0 == targets[i] and is_forecast(pair.1, evidence, spares[..index], pair.0)
+    }
+
+    for at, edit (target, forecast) in forecasts {
+      invariant forecasts.size == targets.size
+      invariant every i, pair in forecasts {
+        pair.0 == targets[i]
+          and is_forecast(pair.1, evidence, spares[..index + Int(i < at)], pair.0)
+      }
+
       forecast.add(:called(one.least_telling(target)), :called(one.mother), :called(one.father))
     }
 
     if forecasts.all(((target, forecast)) => judge(forecast, thresholds) == target.verdict) {
+      prove every pair in forecasts { pair.0.is_shown_by(pair.1, thresholds) } by {
+        laws.each_verdict_is_due(pair.1, thresholds)
+      }
+
       return index + 1
     }
   }

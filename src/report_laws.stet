@@ -34,6 +34,7 @@ pub spec fn is_sound(
     and finding.markers_read == markers.count(m => sample.readings.get(m) is some(:called(_)))
     and has_own_counts(finding, batch, id, markers)
     and has_right_verdict(finding, batch, id, markers, moves, thresholds)
+    and has_sound_follow_up(finding, batch, id, markers, thresholds)
     and every cross in finding.also_fits {
       is_believable(cross, batch, id, markers, moves, thresholds)
     }
@@ -68,6 +69,21 @@ spec fn has_right_verdict(
   laws.is_fair(verdict, trio, markers, thresholds)
     and (laws.is_due(verdict, evidence, thresholds)
       or is_from_another_cross(finding, evidence, thresholds))
+}
+
+// Markers are named for a seedling just when its own readings leave it undecided.
+spec fn has_sound_follow_up(
+  finding: Finding,
+  batch: Batch,
+  id: SampleId,
+  markers: [Marker],
+  thresholds: Thresholds,
+) -> Bool {
+  needs_one = finding.verdict is :undecided(doubt) and doubt != :parent_on_rotated_tray
+  plan = finding.follow_up else return not needs_one
+  needs_one
+    and batch.stated_trio(id) is some(trio)
+    and plan.is_sound(trio, markers, batch.marker_names, thresholds)
 }
 
 // Both of its stated origins are ruled out, its mother isn't, and some other cross fits.
