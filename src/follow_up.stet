@@ -29,11 +29,7 @@ pub fn plan_follow_up(
 
   evidence = trio.evidence(markers)
   origins = likeliest_origins(evidence, thresholds)
-  prove origins == laws.held_origins(trio, markers, thresholds)
-  var targets = List<Target>()
-  if origins.cross { targets.push(:cross) }
-  if origins.selfing { targets.push(:selfing) }
-
+  targets = targets_for(evidence, origins)
   repeat_markers =
     markers.filter(marker => is_disputed(trio, marker, origins)).map(marker => names[marker])
 
@@ -67,7 +63,7 @@ pub fn plan_follow_up(
 }
 
 // Only markers in use are named. Each extra one is unread in the seedling and was read in both
-// parents, and if they're said to settle it, they confirm each origin that it's held to.
+// parents, and if they're said to settle it, they confirm each origin that fits it best so far.
 pub spec fn FollowUp.is_sound(
   self,
   trio: Trio,
@@ -75,7 +71,8 @@ pub spec fn FollowUp.is_sound(
   names: [Text],
   thresholds: Thresholds,
 ) -> Bool {
-  origins = laws.held_origins(trio, markers, thresholds)
+  not_cross = markers.count(m => trio.has_all(m) and not trio.fits_cross(m))
+  not_self = markers.count(m => trio.has_pair(m) and not trio.fits_self(m))
   (every name in @extra_markers {
     any m in markers { names.get(m) == name and could_be_added(trio, m) }
   })
@@ -83,10 +80,9 @@ pub spec fn FollowUp.is_sound(
       any m in markers { names.get(m) == name and trio.has_pair(m) }
     })
     and if @would_settle {
-      (origins.cross or origins.selfing)
-        and (not origins.cross
+      (not_cross > not_self
           or would_confirm(@extra_markers, :cross, trio, markers, names, thresholds))
-        and (not origins.selfing
+        and (not_self > not_cross
           or would_confirm(@extra_markers, :selfing, trio, markers, names, thresholds))
     }
 }
@@ -164,6 +160,13 @@ fn is_disputed(trio: Trio, marker: Marker, origins: Origins) -> Bool {
 table Target | verdict: Verdict {
   cross      | :true_cross
   selfing    | :self_pollination
+}
+
+// In a tie the markers have to be able to confirm both origins, even if one is ruled out so far.
+fn targets_for(evidence: Evidence, origins: Origins) -> List<Target> {
+  if origins.is_empty() { return [] }
+  if evidence.against_cross.count == evidence.against_self.count { return [:cross, :selfing] }
+  if origins.cross { [:cross] } else { [:selfing] }
 }
 
 // A marker that could be added for a seedling, with its parents' letters there.

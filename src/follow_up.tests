@@ -40,6 +40,15 @@ test "between stray pollen and a mix-up, the mismatch with the mother is worth r
   expect follow_up("AT*5 TT CC*6", "AA*5 CC*7", "GG*5 CC*7") == FollowUp { repeat_markers: ["m6"] }
 }
 
+test "in a tie, the markers have to confirm either origin, even one that's ruled out so far" {
+  (mother, father) = ("AA*3 AG*34 CC*63 AA*3", "AG*3 AA*34 CC*63 GG*3")
+  plan = follow_up("AG*3 GG*3 AA*31 CC*63 _*3", mother, father)
+  expect plan?.extra_markers == ["m101", "m102", "m103"] and plan?.would_settle == false
+
+  as_self = batch_of([("s M F", "AG*3 GG*3 AA*31 CC*63 AA*3"), ("M", mother), ("F", father)])
+  expect check(as_self).findings[0].verdict == :stray_pollen
+}
+
 test "a dropped marker is never named" {
   batch = batch_of([("s*5 M F", "CC*10 -- _*3"), ("M", "CC*10 AA*4"), ("F", "CC*10 GG*4")])
   expect check(batch).findings[0].follow_up?.extra_markers == ["m12", "m13", "m14"]
