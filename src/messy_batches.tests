@@ -1,10 +1,16 @@
 // Tries the rules on small, messy batches, through all the steps that no proof covers.
+import csv
 import random
 import ./batch { Batch, Parents, Sample }
-import ./check { Report, check }
+import ./check { Finding, check }
+import ./csv_report
+import ./evidence { Tally }
 import ./genotype { Genotype, Letter, Reading }
+import ./sheets
+import ./text_report
 import ./thresholds { Minimum, Percent, Thresholds }
 import ./tray { TraySize, Turn, Well }
+import ./wording
 
 const founder_count = 4
 const letters: [Letter] = ['A', 'G', 'C', 'T']
@@ -207,4 +213,88 @@ test "reading the markers that are said to settle a seedling settles it in the n
       expect verdict == if is_self { :self_pollination } else { :true_cross }
     }
   }
+}
+
+// Writes a reading in any of the styles that a lab may use, with its letters in either order.
+fn Lab.cell(edit self, reading: Reading) -> Text {
+  match reading {
+    :not_run => ""
+    :failed => @pick(["--", "?", "NN", "NA", "G/?", "?/G", "AN"])
+    :called(pair) => {
+      (first, second) = @pick([(pair.low, pair.high), (pair.high, pair.low)])
+      cell = "{Char(first)}{@pick(["", "/", ":", "|"])}{Char(second)}"
+      if @rng.chance(0.5) { cell.lower_ascii() } else { cell }
+    }
+  }
+}
+
+// The sample sheet's rows are in a different order from the readings'.
+fn Lab.sheets_of(edit self, batch: Batch) -> (Text, Text) {
+  var readings = "sample,{batch.marker_names.join(",")}\n", rows = List<Text>()
+  for sample in batch.samples {
+    readings.add("{sample.name},{sample.readings.map(reading => @cell(reading)).join(",")}\n")
+  }
+
+  for tray, layout in batch.trays {
+    for well, id in layout {
+      sample = batch.samples[id]
+      parents = sample.parents.map(
+        two => "{batch.samples[two.mother].name},{batch.samples[two.father].name}"
+      )
+      rows.push("{sample.name},{parents else ","},{tray},{Char("ABC"[well.row])}{well.column + 1}")
+    }
+  }
+
+  @rng.shuffle(edit rows)
+  (readings, "sample,mother,father,tray,well\n{rows.join("\n")}")
+}
+
+test "the sheets give back the batch, whatever the order of each cell's letters" (seed: u64) {
+  var lab = Lab { rng: random.new(seed) }
+  batch = lab.case().batch
+  (readings, sample_sheet) = lab.sheets_of(batch)
+  var loaded = sheets.load_readings(readings, batch.tray_size)
+  sheets.load_sample_sheet(edit loaded, sample_sheet)
+  expect loaded == batch
+}
+
+test "both reports give each sample one line, with its own verdict and counts" (seed: u64) {
+  for case in cases(seed) {
+    report = check(case.batch, case.thresholds)
+    text = text_report.render(case.batch, report)
+    lines = text.lines().map(line => line.words().list().join(" "))
+    sheet = csv_report.render(report)
+    var rows = csv.named_reader(sheet, ',')
+    for finding in report.findings {
+      expect rows.next() and rows.get("sample") == finding.sample
+      expect rows.get("verdict") == wording.verdict_name(finding.verdict)
+      expect rows.get("markers_read") == "{finding.markers_read}"
+      var start = "{finding.sample} {wording.verdict_name(finding.verdict)} {finding.markers_read}"
+      for (column, tally) in columns_of(finding) {
+        expect rows.get(column) == "{tally.count}"
+          and rows.get("{column}_out_of") == "{tally.out_of}"
+        start.add(" {tally.count}/{tally.out_of}")
+      }
+
+      expect lines.filter(line => line.starts_with("{finding.sample} "))
+        == ["{start} {wording.notes(finding)}".trim()]
+
+      // Only a promise that's proved may be worded as one.
+      notes = rows.get("notes") else panic("no notes")
+      expect notes.contains("; to settle it") == (finding.follow_up?.would_settle == true)
+    }
+
+    expect not rows.next()
+  }
+}
+
+fn columns_of(finding: Finding) -> List<(Text, Tally)> {
+  evidence = finding.evidence else return []
+  [
+    ("not_mother", evidence.against_mother),
+    ("not_self", evidence.against_self),
+    ("not_cross", evidence.against_cross),
+    ("cross_only", evidence.cross_only),
+    ("self_only", evidence.self_only),
+  ]
 }
