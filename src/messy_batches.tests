@@ -15,7 +15,7 @@ import ./wording
 const founder_count = 4
 const letters: [Letter] = ['A', 'G', 'C', 'T']
 
-data Case { batch: Batch, thresholds: Thresholds }
+pub data Case { batch: Batch, thresholds: Thresholds }
 type Lab { rng: random.Rng }
 
 fn Lab.pick<T: Copy>(edit self, choices: [T]) -> T { choices[@rng.below(choices.size)] }
@@ -96,7 +96,7 @@ fn Lab.read(edit self, plant: [Genotype], alphabet: [Letter]) -> List<Reading> {
   })
 }
 
-fn cases(seed: u64, count: Size = 5) -> List<Case> {
+pub fn cases(seed: u64, count: Size = 5) -> List<Case> {
   var lab = Lab { rng: random.new(seed) }
   List.filled_by(count, _ => lab.case())
 }

@@ -1,0 +1,131 @@
+// Compares the tray test with a slow, plain version of the rules in README.md and NOTES.md.
+// It has its own geometry and scoring, and shares only `judge` and the counts, which are proved.
+import ./batch { Batch, Parents, SampleId }
+import ./check { check }
+import ./evidence { Marker }
+import ./messy_batches { cases }
+import ./rotation { TrayTest }
+import ./thresholds { Thresholds }
+import ./tray { Turn, Well }
+import ./verdict { judge }
+
+// Which way each turned tray is supposed to have been put in.
+type Turns = Map<Text, Turn>
+
+data Model { batch: read Batch, markers: [Marker], thresholds: Thresholds }
+
+// The label that a sample was read under, or none if its well should have been empty.
+fn Model.label(self, id: SampleId, turns: Turns) -> SampleId? {
+  (rows, columns) = (@batch.tray_size.rows, @batch.tray_size.columns)
+  for tray, turn in turns {
+    layout = @batch.trays.get(tray) else panic("no such tray")
+    var well = layout.entry_list().first_where(entry => entry.value == id)?.key else continue
+    if turn == :half {
+      well = Well { row: rows - 1 - well.row, column: columns - 1 - well.column }
+    } else {
+      for _ in 0..if turn == :clockwise { 1 } else { 3 } {
+        well = Well { row: well.column, column: rows - 1 - well.row }
+      }
+    }
+
+    return layout.get(well)
+  }
+
+  id
+}
+
+const ruled_out = 0
+const conflicting = 1
+const too_alike = 2
+const confirmed = 3
+
+fn Model.rank(self, id: SampleId, parents: Parents, turns: Turns) -> Int? {
+  labels = Parents {
+    mother: try @label(parents.mother, turns),
+    father: try @label(parents.father, turns),
+  }
+
+  match judge(@batch.trio(try @label(id, turns), labels).evidence(@markers), @thresholds) {
+    :true_cross | :self_pollination => confirmed
+    :undecided(:too_few_distinguishing) => too_alike
+    :undecided(:conflicting_markers) => conflicting
+    :undecided(:too_few_markers) => none
+    else => ruled_out
+  }
+}
+
+fn Model.score(self, tray: Text, turn: Turn, assumed: Turns) -> TrayTest {
+  alone = Map.of_pairs([(tray, turn)])
+  var trial = copy assumed, score = TrayTest { tray, turn }
+  trial[tray] = turn
+  for id, sample in @batch.samples {
+    parents = sample.parents else continue
+    is_moved = @label(id, alone) != id
+    has_moved_parent =
+      [parents.mother, parents.father].any(parent => @label(parent, alone) != parent)
+    if not is_moved and not has_moved_parent { continue }
+
+    before = @rank(id, parents, assumed) else continue
+    after = @rank(id, parents, trial) else continue
+    score.compared += 1
+    if max(before, after) < confirmed and (not is_moved or (has_moved_parent and after > before)) {
+      continue
+    }
+
+    score.better += Int(after > before)
+    score.worse += Int(after < before)
+    score.troubled += Int(after > before or before <= conflicting)
+  }
+
+  gain = score.better - score.worse
+  score.is_suspected = gain >= @thresholds.min_samples
+    and gain * 10_000 >= score.troubled * @thresholds.min_explained_by_turn.units
+  score
+}
+
+// A suspected turn beats one that isn't, and then the greater gain wins, and then the first turn.
+fn Model.best(self, tray: Text, assumed: Turns) -> TrayTest {
+  var best = @score(tray, :half, assumed)
+  if @batch.tray_size.rows != @batch.tray_size.columns { return best }
+  for turn in [Turn.clockwise, :counterclockwise] {
+    other = @score(tray, turn, assumed)
+    if (other.is_suspected, other.better - other.worse)
+        > (best.is_suspected, best.better - best.worse) {
+      best = other
+    }
+  }
+
+  best
+}
+
+// Each round's suspects are tried again, the clearest first, with the turns so far assumed.
+fn Model.run(self) -> (List<TrayTest>, Turns) {
+  var turns = Turns(), found = Map<Text, TrayTest>()
+  loop {
+    tests = @batch.trays.keys().map(tray => found.get(tray) else @best(tray, turns))
+    suspects = tests.filter(one => one.is_suspected and not turns.has(one.tray))
+    if suspects.is_empty() { return (tests, turns) }
+    for suspect in suspects.sorted_by(one => one.worse - one.better) {
+      again = @best(suspect.tray, turns)
+      if not again.is_suspected { continue }
+      turns[again.tray] = again.turn
+      found[again.tray] = again
+    }
+  }
+}
+
+test "each tray's test, and each likely identity, is that of a plain version" (seed: u64) {
+  for case in cases(seed, 20) {
+    report = check(case.batch, case.thresholds)
+    model = Model { batch: case.batch, markers: report.panel.used, thresholds: case.thresholds }
+    (tests, turns) = model.run()
+    expect report.rotations.tests == tests
+
+    var identities = List<Text?>.filled(case.batch.samples.size, none)
+    for id, sample in case.batch.samples {
+      if model.label(id, turns) is some(label) and label != id { identities[label] = sample.name }
+    }
+
+    expect report.findings.map(finding => finding.likely_identity) == identities
+  }
+}
