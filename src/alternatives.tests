@@ -24,7 +24,7 @@ test "another origin gets the same allowance for reading errors" {
 }
 
 test "another seedling isn't a source of pollen, unless it's a parent too" {
-  others = [("t X F", "GT*5 CC*7"), ("u M t", "AG*5 CC*7")]
+  others = [("t X F", "GT*5 CC*7"), (each("u M t", "u t M"), "AG*5 CC*7")]
   stray = [("s M F", "AT*5 CC*7")]
   expect explanation(plants + others[..1] + stray).also_fits == [cross("M", "X")]
   expect explanation(plants + others + stray).also_fits == [cross("M", "X"), cross("M", "t")]

@@ -77,7 +77,7 @@ pub spec fn FollowUp.is_sound(
     any m in markers { names.get(m) == name and could_be_added(trio, m) }
   })
     and (every name in @repeat_markers {
-      any m in markers { names.get(m) == name and trio.has_pair(m) }
+      any m in markers { names.get(m) == name and has_mismatch(trio, m) }
     })
     and if @would_settle {
       (not_cross > not_self
@@ -85,6 +85,12 @@ pub spec fn FollowUp.is_sound(
         and (not_self > not_cross
           or would_confirm(@extra_markers, :selfing, trio, markers, names, thresholds))
     }
+}
+
+// The readings that are there contradict its mother, the cross or selfing.
+spec fn has_mismatch(trio: Trio, marker: Marker) -> Bool {
+  (trio.has_pair(marker) and not trio.fits_mother(marker))
+    or (trio.has_all(marker) and not (trio.fits_cross(marker) and trio.fits_self(marker)))
 }
 
 spec fn could_be_added(trio: Trio, marker: Marker) -> Bool {

@@ -36,6 +36,10 @@ test "a mismatch is worth repeating, and enough extra markers would excuse it" {
     == FollowUp { extra_markers: ["m33", "m34"], would_settle: true, repeat_markers: ["m6"] }
 }
 
+test "a marker that's missing in the father isn't a mismatch to repeat" {
+  expect follow_up("CC*10 AG", "CC*10 AA", "CC*10 --") == FollowUp {}
+}
+
 test "between stray pollen and a mix-up, the mismatch with the mother is worth repeating" {
   expect follow_up("AT*5 TT CC*6", "AA*5 CC*7", "GG*5 CC*7") == FollowUp { repeat_markers: ["m6"] }
 }

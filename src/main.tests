@@ -114,6 +114,28 @@ test "the report says what each tray's test found" with scenarios {
   })
 }
 
+test "a quarter turn is named, and the share that it has to mend can be set" with scenarios {
+  with_tool(() => {
+    // A turn clockwise would mend p, and leave q, r and s as wrong as they are.
+    write_file("one.csv", "sample,m1\nM,AA\nF,GG\nN,CC\np,TT\nq,AG\nr,TT\ns,TT\n")
+    write_file(
+      "square.csv",
+      """
+        sample,mother,father,tray,well
+        p,M,F,T1,A1
+        q,N,F,T1,A2
+        r,N,F,T1,B1
+        s,N,F,T1,B2
+        """,
+    )
+    command = "one.csv square.csv --tray-size 2x2"
+      + " --min-markers 1 --min-distinguishing 1 --min-samples 1 --min-explained-by-turn"
+    found = "with a quarter turn clockwise, 1 of 4 seedlings fit better and 0 worse"
+    expect run_command("{command} 25").stdout.contains("T1  LOOKS ROTATED: {found}")
+    expect run_command("{command} 25.01").stdout.contains("T1  no rotation found: {found}")
+  })
+}
+
 test "a threshold that's out of range is refused" with scenarios {
   option = each("--min-distinguishing 0", "--error-allowance 100.01", "--error-allowance=-1")
   with_tool(() => {

@@ -226,3 +226,19 @@ test "a plant on a turned tray isn't named as a source of pollen, or as another 
     expect finding.also_fits.any(one => one.mother == "X" or one.father == "X") == not is_on_tray
   }
 }
+
+test "seedlings of a parent on a turned tray don't count against a marker" {
+  samples = parents
+    + [("a*2 MA FA", cross_b), ("b*2 MB FB", cross_a), ("X", "GG*5 TT CC*6"), ("t*4 MA X", cross_a)]
+  expect checked(samples, "1x6", ["_ a1 a2 b1 b2 _"]).panel.dropped.map(one => one.marker) == ["m6"]
+
+  report = checked(samples, "1x6", ["X a1 a2 b1 b2 _"])
+  expect report.suspects() == ["T1"] and report.panel.dropped == []
+}
+
+test "a cross is still tried for a mix-up when all of its own seedlings are on a turned tray" {
+  samples = parents + [("a*2 MA FA", cross_b), ("b*2 MB FB", cross_a), ("s MA FA", cross_b)]
+  report = checked(samples, "1x4", ["a1 a2 b1 b2"])
+  expect report.suspects() == ["T1"]
+  expect report.findings[8].also_fits.map(one => "{one.mother} x {one.father}") == ["MB x FB"]
+}
