@@ -33,7 +33,7 @@ fn Lab.thresholds(edit self) -> Thresholds {
     min_samples: Minimum(1 + @rng.below(3)),
     max_marker_failures: @pick<Percent>([20, 100]),
     max_marker_mismatches: @pick<Percent>([10, 30]),
-    min_explained_by_turn: @pick<Percent>([0, 50]),
+    min_explained_by_turn: @pick<Percent>([0, 30, 50]),
   }
 }
 
@@ -55,22 +55,25 @@ fn Lab.case(edit self) -> Case {
     father = (mother + 1 + @rng.below(founder_count - 1)) % founder_count
     pollen = if @rng.chance(0.7) { father } else { @pick([mother, @rng.below(id)]) }
     plants.push(List.filled_by(markers, at => @offspring(plants[mother][at], plants[pollen][at])))
-    pedigrees.push(Parents { mother, father })
+    pedigrees.push(if @rng.chance(0.05) { none } else { Parents { mother, father } })
   }
 
   turns = List.filled_by(2, _ => if @rng.chance(0.2) { @pick(Turn.all) } else { none })
-  var sources = List.filled_by(plants.size, id => id)
-  for id in 0..plants.size {
-    turn = turns[id / wells] else continue
-    if not size.allows(turn) { continue }
-    well = size.moved(well_at(id % wells, size), turn)
-    sources[id / wells * wells + well.row * size.columns + well.column] = id
+  var places = List.filled_by(plants.size, id => id)
+  if @rng.chance(0.5) { @rng.shuffle(edit places) }  // Otherwise the parents share a tray.
+
+  // The plant that ended up in each place.
+  var sources = List.filled(plants.size, 0)
+  for id, place in places {
+    var well = well_at(place % wells, size)
+    if turns[place / wells] is some(turn) and size.allows(turn) { well = size.moved(well, turn) }
+    sources[place / wells * wells + well.row * size.columns + well.column] = id
   }
 
   var batch = Batch.new(List.filled_by(markers, at => "m{at}"), size)
-  for id, source in sources {
-    batch.add_sample("s{id}", @read(plants[source], alphabet))
-    batch.add_position("s{id}", "T{id / wells}", well_at(id % wells, size))
+  for id, place in places {
+    batch.add_sample("s{id}", @read(plants[sources[place]], alphabet))
+    batch.add_position("s{id}", "T{place / wells}", well_at(place % wells, size))
   }
 
   for id, pedigree in pedigrees {
