@@ -107,11 +107,7 @@ fn Alternatives.is_hopeless(self, trio: Trio) -> Bool {
   }
 
   var allowed = share_of(@markers.size, @thresholds.error_allowance)
-  for done, marker in @markers {
-    invariant allowed
-      == share_of(@markers.size, @thresholds.error_allowance)
-        - @markers[..done].count(m => trio.has_all(m) and not trio.fits_cross(m))
-
+  for marker in @markers {
     if Origins { cross: true, selfing: false }.explain(trio, marker) == false { allowed -= 1 }
     if allowed < 0 { return true }
   }

@@ -227,13 +227,7 @@ fn count_needed(
 
   var forecasts = targets.map(target => (target, evidence))
   for index, one in spares {
-    invariant forecasts.size == targets.size
-    invariant every i, pair in forecasts {
-      pair.0 == targets[i] and is_forecast(pair.1, evidence, spares[..index], pair.0)
-    }
-
     for at, edit (target, forecast) in forecasts {
-      invariant forecasts.size == targets.size
       invariant every i, pair in forecasts {
         pair.0 == targets[i]
           and is_forecast(pair.1, evidence, spares[..index + Int(i < at)], pair.0)

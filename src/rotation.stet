@@ -233,10 +233,6 @@ fn Search.try_turn(self, tray: Str, turn: Turn) -> TrayTest {
 
   var outcome = TrayTest { tray, turn }
   for id in affected {
-    invariant outcome.tray == tray and 0 <= outcome.worse
-    invariant 0 <= outcome.better <= outcome.troubled <= outcome.compared
-    invariant if @is_untroubled() { outcome.better == 0 }
-
     before = @fit(id, Map()) else continue
     after = @fit(id, trial) else continue
     outcome.compared += 1

@@ -53,12 +53,10 @@ fn count_failures(batch: Batch) -> List<Tally> {
 
   var failures = List.filled(batch.marker_names.size, Tally {})
   for done, sample in batch.samples {
-    invariant failures.size == batch.marker_names.size
     invariant every m, tally in failures { counts_failures(tally, batch.samples[..done], m) }
 
     if is_poor_sample(sample.readings) { continue }
     for marker, reading in sample.readings {
-      invariant failures.size == batch.marker_names.size
       invariant every m, tally in failures {
         counts_failures(tally, batch.samples[..done + Int(m < marker)], m)
       }

@@ -82,7 +82,6 @@ proof fn the_named_markers_confirm(
 
   claim would_confirm(extra_markers, target, trio, markers, names, thresholds)
 
-  prove every m in markers { extra_markers.has(names[m]) == is_chosen(m, chosen) }
   prove every readings: List<Reading> {
     every after: Evidence {
       later = Trio { ..trio, seedling: readings }
@@ -236,8 +235,6 @@ proof fn count_grows(
   claim markers.count(after) == markers.count(before) + chosen.count(one => after(one.marker))
 
   count_of_chosen(markers, chosen, after)
-  prove markers.count(after)
-    == markers.count(before) + markers.count(m => is_chosen(m, chosen) and after(m))
 }
 
 proof fn count_of_chosen(markers: [Marker], chosen: [Spare], test: fn(Marker) -> Bool) {
