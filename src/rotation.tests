@@ -18,7 +18,12 @@ const parents: [(Str, Str)] = [
 ]
 
 // Each tray lists its wells' labels row by row, with _ for an empty well.
-fn checked(samples: [(Str, Str)], size: Str, trays: [Str]) -> Report {
+fn checked(
+  samples: [(Str, Str)],
+  size: Str,
+  trays: [Str],
+  thresholds: Thresholds = Thresholds {},
+) -> Report {
   tray_size = TraySize.read(size) else panic("not a size")
   var batch = batch_of(samples, tray_size)
   for number, labels in trays {
@@ -28,7 +33,7 @@ fn checked(samples: [(Str, Str)], size: Str, trays: [Str]) -> Report {
     }
   }
 
-  check(batch)
+  check(batch, thresholds)
 }
 
 fn Report.suspects(self) -> List<Text> {
@@ -241,4 +246,19 @@ test "a cross is still tried for a mix-up when all of its own seedlings are on a
   report = checked(samples, "1x4", ["a1 a2 b1 b2"])
   expect report.suspects() == ["T1"]
   expect report.findings[8].also_fits.map(one => "{one.mother} x {one.father}") == ["MB x FB"]
+}
+
+test "a turn that explains the trouble isn't hidden by one that mends as many but doesn't" {
+  samples = parents + [("a*2 MA FA", "GG*12"), ("b*2 MB FB", cross_a), ("c MB FB", "GG*12")]
+  report = checked(samples, "3x3", ["a1 a2 b1 _ _ _ _ b2 c"], Thresholds { min_samples: 1 })
+  expect report.rotations.tests == [
+    TrayTest {
+      tray: "T1",
+      turn: :clockwise,
+      compared: 2,
+      troubled: 2,
+      better: 1,
+      is_suspected: true,
+    },
+  ]
 }
