@@ -68,25 +68,68 @@ pub fn seedlings_to_keep(readings: Str, sample_sheet: Str) -> List<Text> {
 ```
 
 ## What's proved
-These hold for any batch and any thresholds, of the report that `check` returns:
+The proofs start at a `Batch` and end at the `Report` that `check` returns. They hold for any batch
+and any thresholds. src/report_laws.stet and src/laws.stet have most of the exact terms.
+
+**Samples and counts**
+- A batch keeps each sample's readings and parents under its own name, and no two samples share one.
+  Two letters make the same genotype in either order.
 - Every sample gets one finding, under its own label.
 - A seedling's counts come from its own and its stated parents' readings, at the markers in use and no
   others. No marker counts twice, and a missing reading is never a match or a mismatch.
-- A true cross has at least the required number of markers that the cross explains and selfing
-  doesn't, enough markers compared, and mismatches within the allowance.
-- A sample that a suspected rotation moved is called a likely mix-up, and no seedling of its is called
-  a true cross. Finding the rotations is only tested.
+- A parent's tally of true crosses agrees with its seedlings' own findings.
 
-Two letters make the same genotype in either order. And when a seedling is judged on its counts, before
-its tray or its own seedlings are considered:
+**Verdicts**
+- A true cross has at least the required number of markers that the cross explains and selfing
+  doesn't, enough markers compared, and mismatches within the allowance. The same goes for a self, the
+  other way round. For both, each marker that points the other way cancels one.
+- A sample is suspected on its seedlings' word just when enough of them, and over half, rule it out as
+  their mother, and none vouches for it.
+
+Unless it's suspected in that way, or a suspected rotation moved it or a parent:
+- A seedling is called a true cross, a self, a stray or not its mother's just when its counts meet the
+  thresholds for that, and is otherwise undecided. The one exception is that it may be called a mix-up
+  if its counts rule out both the cross and selfing, and another cross fits.
 - If every reading fits selfing, it's called a self or undecided.
 - If every reading that it shares with its mother was read in its father too, and fits the cross, it's
   called a true cross or undecided, and a true cross once it has enough markers.
 
+**Markers**
+- Each marker is either in use or reported as dropped, and never both.
+- No marker that fails too often is in use. One that's reported as failing has its true tally, and one
+  that's reported as mismatching has a tally that's over the limit.
+- Given the seedlings to go by, a marker is dropped for mismatching just when their readings put it
+  over the limit, and missing readings count for nothing there. Leaving out the seedlings that a
+  rotation touches is only tested.
+
+**Trays**
+- Every tray gets one test, which is run with the markers that are in use at the end.
+- A tray is reported as rotated just when its test's counts meet the thresholds. None is if every
+  seedling in the batch is a true cross or a self on its counts. The counts themselves are only tested.
+- Every sample on such a tray, apart from one in its very middle, is called a likely mix-up, and no
+  other is said to be on a rotated tray. Its seedlings are undecided or likely mix-ups.
+
+**Advice**
+- Any other cross that's named would pass as a true cross, and no suspected rotation moved either of
+  its parents. That all such crosses are named is only tested.
+- Only markers in use are named. Extra ones are unread in the seedling and read in both parents, and
+  one to repeat has a real mismatch.
+- If extra markers are said to settle a seedling, and it came from the origin that fits best so far,
+  or either in a tie, then any correct readings of them give it counts that confirm that origin. The
+  proof stops at those counts, since new readings could also change which markers, trays or mothers
+  are suspected. That markers are offered whenever they would help, and no more than it takes, is only
+  tested.
+
 ## What's only tested
-Reading the sheets, printing the reports, choosing the markers to drop, finding rotations, judging
-strays, mix-ups and mothers, naming other origins, and choosing extra markers. Indexes and arithmetic
-are checked at run time where they aren't proved.
+Besides the jobs named above:
+- Reading the sheets and printing the reports, the command's options, and which input is refused.
+- Scoring a tray's turns, choosing among them, and naming whose readings a moved sample has. These are
+  compared with a plain version, on generated batches.
+- That the whole report, tray tests included, is as it would be had the dropped markers never been run.
+- Which reason an undecided seedling is given, and whether a plant is a "parent" or has "no pedigree".
+
+Nothing proves that `check` ends or never panics. Indexes and arithmetic are checked at run time where
+they aren't proved.
 
 The tests include simulated nurseries of known origin, with misreadings and faulty markers. On 96
 markers, at least 98% of their verdicts are right, and nothing passes falsely for a cross. Small

@@ -5,8 +5,8 @@ import ./evidence { Evidence, Marker, Tally }
 import ./follow_up { FollowUp, plan_follow_up }
 import ./laws
 import ./report_laws {
-  are_sound, counts_offspring, is_disowned, counts_in, speaks_against, vouches_for, is_mother,
-  is_offspring_tally, is_sound, judges_mothers, verdicts_follow_counts,
+  are_sound, counts_in, counts_offspring, is_disowned, is_mother, is_offspring_tally, is_sound,
+  judges_mothers, speaks_against, verdicts_follow_counts, vouches_for,
 }
 import ./rotation { Moves, Rotations, find_rotations, moves_a_parent }
 import ./screening { Panel, is_selection }
@@ -135,7 +135,8 @@ fn examine(
   finding
 }
 
-// Judges each sample as a parent, and tallies its seedlings.
+// Judges each sample as a parent, and tallies its seedlings. Only the claims need the markers and
+// the moves.
 fn review_parents(
   edit findings: List<Finding>,
   batch: Batch,
