@@ -35,6 +35,14 @@ test "without the father's readings, only a mix-up can be seen" {
   expect verdict_of("GG*12", "AA*12", "--*12") == :mix_up(:not_from_mother)
 }
 
+test "a mismatch with the father counts, though the mother wasn't read at that marker" {
+  (mother, father) = ("AA*5 CC*7 _*20", "GG*5 CC*7 GG*20")
+  expect verdict_of("AG*5 CC*7 AA*20", mother, father) == :stray_pollen
+  expect verdict_of("AG*5 CC*7 AA AG*19", mother, father) == :undecided(:conflicting_markers)
+  expect verdict_of("AG*5 CC*7 AG*20", mother, father) == :true_cross
+  expect verdict_of("AA*5 CC*7 AA*20", mother, father) == :self_pollination
+}
+
 test "a mismatch or two neither accepts nor condemns" {
   expect in_small_family(each("AG*5 CT CC*6", "AG*5 CT*2 CC*5", "AG*5 TT CC*6", "AA*5 CT CC*6"))
     == :undecided(:conflicting_markers)
