@@ -121,6 +121,20 @@ pub spec fn Trio.fits_mother(self, marker: Marker) -> Bool {
       or child.high == mother.high)
 }
 
+pub spec fn Trio.has_pair_with_father(self, marker: Marker) -> Bool {
+  @seedling.get(marker) is some(:called(_)) and @father.get(marker) is some(:called(_))
+}
+
+// The seedling has neither of its father's letters, so he isn't its father whatever its mother has.
+pub spec fn Trio.excludes_father(self, marker: Marker) -> Bool {
+  @seedling.get(marker) is some(:called(child))
+    and @father.get(marker) is some(:called(father))
+    and child.low != father.low
+    and child.low != father.high
+    and child.high != father.low
+    and child.high != father.high
+}
+
 pub spec fn Trio.fits_self(self, marker: Marker) -> Bool {
   @seedling.get(marker) is some(:called(child))
     and @mother.get(marker) is some(:called(mother))

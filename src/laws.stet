@@ -106,6 +106,16 @@ pub spec fn earns_true_cross(trio: Trio, markers: [Marker], thresholds: Threshol
   distinguishing >= thresholds.min_distinguishing
     and compared >= thresholds.min_markers
     and mismatched * 10_000 <= compared * thresholds.error_allowance.units
+    and fits_each_parent(trio, markers, thresholds)
+}
+
+// It seldom lacks a letter from either parent, whether or not the other parent was read there.
+spec fn fits_each_parent(trio: Trio, markers: [Marker], thresholds: Thresholds) -> Bool {
+  allowance = thresholds.error_allowance.units
+  markers.count(m => trio.has_pair(m) and not trio.fits_mother(m)) * 10_000
+      <= markers.count(m => trio.has_pair(m)) * allowance
+    and markers.count(m => trio.excludes_father(m)) * 10_000
+      <= markers.count(m => trio.has_pair_with_father(m)) * allowance
 }
 
 pub proof fn a_true_cross_is_earned(
