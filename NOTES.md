@@ -33,6 +33,7 @@
 
 **Verdicts**
 - Each marker that points to selfing cancels one that points to the cross, and the other way round.
+- A seedling is compared with each parent wherever both were read, even if the other parent wasn't.
 - If the father wasn't read, a seedling can be a mix-up or undecided, and nothing else.
 - A sample taken from the mother herself looks like a self. A relative that differs from the father at
   no more markers than the allowance looks like him.

@@ -32,9 +32,9 @@ has no pedigree to check. Trays are 8x12 unless you pass `--tray-size 16x24` or 
 | undecided | The evidence is too thin, or conflicts. The notes say why, and which markers to run or repeat. |
 | parent, no pedigree | It isn't a seedling, and nothing speaks against it. |
 
-Each seedling has five counts, each out of the markers that could have shown it: `not mother`,
-`not self` and `not cross` are mismatches with that origin, and `cross only` and `self only` are the
-markers that tell those two apart.
+Each seedling has six counts, each out of the markers that could have shown it: `not mother`,
+`not father`, `not self` and `not cross` are mismatches with that parent or origin, and `cross only`
+and `self only` are the markers that tell the cross from selfing.
 
 ## Thresholds
 | Option | Default | What it sets |
@@ -81,8 +81,9 @@ and any thresholds. src/report_laws.stet and src/laws.stet have most of the exac
 
 **Verdicts**
 - A true cross has at least the required number of markers that the cross explains and selfing
-  doesn't, enough markers compared, and mismatches within the allowance. The same goes for a self, the
-  other way round. For both, each marker that points the other way cancels one.
+  doesn't, enough markers compared, and mismatches within the allowance, both with the cross and with
+  each parent alone. The same goes for a self, the other way round, with its mother as the one parent.
+  For both, each marker that points the other way cancels one.
 - A sample is suspected on its seedlings' word just when enough of them, and over half, rule it out as
   their mother, and none vouches for it.
 
@@ -91,8 +92,9 @@ Unless it's suspected in that way, or a suspected rotation moved it or a parent:
   thresholds for that, and is otherwise undecided. The one exception is that it may be called a mix-up
   if its counts rule out both the cross and selfing, and another cross fits.
 - If every reading fits selfing, it's called a self or undecided.
-- If every reading that it shares with its mother was read in its father too, and fits the cross, it's
-  called a true cross or undecided, and a true cross once it has enough markers.
+- If every reading that it shares with its mother was read in its father too, and fits the cross, and
+  no other excludes him, it's called a true cross or undecided, and a true cross once it has enough
+  markers.
 
 **Markers**
 - Each marker is either in use or reported as dropped, and never both.

@@ -5,9 +5,9 @@ import ./wording
 
 // Each tally takes two columns, since a spreadsheet would read 3/12 as a date.
 const headings: List<Text> = [
-  "sample", "verdict", "markers_read", "not_mother", "not_mother_out_of", "not_self",
-  "not_self_out_of", "not_cross", "not_cross_out_of", "cross_only", "cross_only_out_of",
-  "self_only", "self_only_out_of", "notes",
+  "sample", "verdict", "markers_read", "not_mother", "not_mother_out_of", "not_father",
+  "not_father_out_of", "not_self", "not_self_out_of", "not_cross", "not_cross_out_of", "cross_only",
+  "cross_only_out_of", "self_only", "self_only_out_of", "notes",
 ]
 
 pub fn render(report: Report) -> Text {

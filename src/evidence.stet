@@ -10,7 +10,9 @@ pub data Tally { count: Int = 0, out_of: Int = 0 }
 pub data Evidence {
   // Markers with no letter of the mother's, out of those read in her and the seedling.
   against_mother: Tally = Tally {},
-  // Markers that selfing can't explain, out of the same.
+  // Markers with no letter of the father's, out of those read in him and the seedling.
+  against_father: Tally = Tally {},
+  // Markers that selfing can't explain, out of those read in the seedling and its mother.
   against_self: Tally = Tally {},
   // Markers that the cross can't explain, out of those read in the seedling and both parents.
   against_cross: Tally = Tally {},
@@ -23,8 +25,8 @@ pub data Evidence {
 }
 
 // The tallies, in the order in which reports show them.
-pub fn Evidence.tallies(self) -> [Tally; 5] {
-  [@against_mother, @against_self, @against_cross, @cross_only, @self_only]
+pub fn Evidence.tallies(self) -> [Tally; 6] {
+  [@against_mother, @against_father, @against_self, @against_cross, @cross_only, @self_only]
 }
 
 // The readings of a seedling and two parents, each with one for every marker.
@@ -47,14 +49,21 @@ pub fn Trio.evidence(self, markers: [Marker]) -> Evidence {
 // Adds the readings at one marker.
 pub fn Evidence.add(edit self, seedling: Reading, mother: Reading, father: Reading) {
   // A missing reading is neither a match nor a mismatch.
-  claim if seedling is not :called(_) or mother is not :called(_) { self == old self }
+  claim if seedling is not :called(_) { self == old self }
+  claim if mother is not :called(_) {
+    self == Evidence { ..old self, against_father: @against_father }
+  }
+
   claim if father is not :called(_) {
-    @against_cross == old @against_cross
+    @against_father == old @against_father
+      and @against_cross == old @against_cross
       and @cross_only == old @cross_only
       and @self_only == old @self_only
   }
 
   :called(child) = seedling else return
+  if father is :called(letters) { @against_father.add(not child.shares_a_letter_with(letters)) }
+
   :called(seed_parent) = mother else return
   fits_self = child.could_come_from(seed_parent, seed_parent)
   @against_mother.add(not child.shares_a_letter_with(seed_parent))
@@ -81,6 +90,8 @@ pub fn Tally.add(edit self, is_shown: Bool) {
 pub spec fn Trio.is_counted_by(self, evidence: Evidence, markers: [Marker]) -> Bool {
   evidence.against_mother.out_of == markers.count(m => @has_pair(m))
     and evidence.against_mother.count == markers.count(m => @has_pair(m) and not @fits_mother(m))
+    and evidence.against_father.out_of == markers.count(m => @has_pair_with_father(m))
+    and evidence.against_father.count == markers.count(m => @excludes_father(m))
     and evidence.against_self.out_of == markers.count(m => @has_pair(m))
     and evidence.against_self.count == markers.count(m => @has_pair(m) and not @fits_self(m))
     and evidence.against_cross.out_of == markers.count(m => @has_all(m))
@@ -96,6 +107,7 @@ pub spec fn Trio.is_counted_by(self, evidence: Evidence, markers: [Marker]) -> B
 
 pub spec fn Evidence.has_no_negatives(self) -> Bool {
   is_natural(@against_mother)
+    and is_natural(@against_father)
     and is_natural(@against_self)
     and is_natural(@against_cross)
     and is_natural(@cross_only)

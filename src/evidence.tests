@@ -6,6 +6,7 @@ test "each count has its own markers" {
   father = "GG GG GG AA GG -- GG AG"
   expect evidence_of(seedling, mother, father) == Evidence {
     against_mother: Tally { count: 1, out_of: 8 },
+    against_father: Tally { count: 2, out_of: 7 },
     against_self: Tally { count: 4, out_of: 8 },
     against_cross: Tally { count: 4, out_of: 7 },
     cross_only: Tally { count: 1, out_of: 4 },
@@ -13,8 +14,10 @@ test "each count has its own markers" {
   }
 }
 
-test "a missing reading in the seedling or the mother counts for nothing" {
-  expect evidence_of("-- _ AG AG", "AA AA -- _", "GG*4") == Evidence {}
+test "a missing reading counts for nothing, and leaves the other two to be compared" {
+  expect evidence_of("-- _", "AA AA", "GG*2") == Evidence {}
+  expect evidence_of("AG AG", "-- _", "GG CC")
+    == Evidence { against_father: Tally { count: 1, out_of: 2 } }
 }
 
 test "a marker that isn't listed counts for nothing" {

@@ -21,6 +21,7 @@ pub spec fn is_due(verdict: Verdict, evidence: Evidence, thresholds: Thresholds)
 
 pub spec fn shows_cross(evidence: Evidence, thresholds: Thresholds) -> Bool {
   shows_right_mother(evidence, thresholds)
+    and is_within_allowance(evidence.against_father, thresholds)
     and is_within_allowance(evidence.against_cross, thresholds)
     and prevails(evidence.cross_only, evidence.self_only, thresholds)
 }
@@ -37,7 +38,9 @@ pub spec fn shows_stray(evidence: Evidence, thresholds: Thresholds) -> Bool {
 
 // Both the cross and selfing are ruled out.
 pub spec fn shows_neither(evidence: Evidence, thresholds: Thresholds) -> Bool {
-  (is_enough(evidence.against_cross, 0, thresholds) or is_enough(evidence.self_only, 0, thresholds))
+  (is_enough(evidence.against_cross, 0, thresholds)
+      or is_enough(evidence.against_father, 0, thresholds)
+      or is_enough(evidence.self_only, 0, thresholds))
     and (is_enough(evidence.against_self, 0, thresholds)
       or is_enough(evidence.cross_only, 0, thresholds))
 }
@@ -84,6 +87,7 @@ pub proof fn each_verdict_is_due(evidence: Evidence, thresholds: Thresholds) {
 pub spec fn held_origins(trio: Trio, markers: [Marker], thresholds: Thresholds) -> Origins {
   not_cross = markers.count(m => trio.has_all(m) and not trio.fits_cross(m))
   not_self = markers.count(m => trio.has_pair(m) and not trio.fits_self(m))
+  not_father = markers.count(m => trio.excludes_father(m))
   cross_only = markers.count(m => trio.fits_cross(m) and not trio.fits_self(m))
   self_only = markers.count(m => trio.has_all(m) and trio.fits_self(m) and not trio.fits_cross(m))
   father_differs = markers.count(m => trio.has_all(m) and differs(trio.father, trio.mother, m))
@@ -91,6 +95,7 @@ pub spec fn held_origins(trio: Trio, markers: [Marker], thresholds: Thresholds) 
   Origins {
     cross: not_cross <= not_self
       and not are_enough(not_cross, markers.count(m => trio.has_all(m)), thresholds)
+      and not are_enough(not_father, markers.count(m => trio.has_pair_with_father(m)), thresholds)
       and not are_enough(self_only, mother_differs, thresholds),
     selfing: not_self <= not_cross
       and not are_enough(not_self, markers.count(m => trio.has_pair(m)), thresholds)
@@ -172,6 +177,13 @@ pub proof fn a_self_is_never_accepted(
   prove evidence.cross_only.count == 0
 }
 
+// Every reading that it shares with its mother fits the cross, and no other excludes its father.
+spec fn reads_as_cross(trio: Trio, markers: [Marker]) -> Bool {
+  every m in markers {
+    (not trio.has_pair(m) or trio.fits_cross(m)) and not trio.excludes_father(m)
+  }
+}
+
 // However strict the thresholds, a cross that was read correctly is never condemned.
 pub proof fn a_cross_is_never_rejected(
   trio: Trio,
@@ -180,11 +192,12 @@ pub proof fn a_cross_is_never_rejected(
   thresholds: Thresholds,
 ) {
   require trio.is_counted_by(evidence, markers)
-  require every m in markers { not trio.has_pair(m) or trio.fits_cross(m) }
+  require reads_as_cross(trio, markers)
 
   claim judge(evidence, thresholds) is :true_cross | :undecided(_)
 
   prove evidence.against_mother.count == 0
+  prove evidence.against_father.count == 0
   prove evidence.against_cross.count == 0
 }
 
@@ -196,7 +209,7 @@ pub proof fn a_clear_cross_is_accepted(
   thresholds: Thresholds,
 ) {
   require trio.is_counted_by(evidence, markers)
-  require every m in markers { not trio.has_pair(m) or trio.fits_cross(m) }
+  require reads_as_cross(trio, markers)
   require evidence.against_cross.out_of >= thresholds.min_markers
   require (evidence.cross_only.count - thresholds.min_distinguishing) * 10_000
     >= evidence.cross_only.out_of * thresholds.error_allowance.units
@@ -206,6 +219,7 @@ pub proof fn a_clear_cross_is_accepted(
   prove evidence.against_mother.out_of >= evidence.against_cross.out_of
   prove evidence.against_mother.count == 0
   prove evidence.against_cross.count == 0
+  prove evidence.against_father.count == 0
   prove evidence.self_only.count == 0
   prove evidence.self_only.out_of >= 0
   prove evidence.cross_only.out_of >= 0
@@ -220,12 +234,11 @@ pub spec fn is_fair(
   thresholds: Thresholds,
 ) -> Bool {
   reads_as_self = every m in markers { not trio.has_pair(m) or trio.fits_self(m) }
-  reads_as_cross = every m in markers { not trio.has_pair(m) or trio.fits_cross(m) }
   (verdict != :true_cross or earns_true_cross(trio, markers, thresholds))
     and (verdict != :self_pollination or earns_self(trio, markers, thresholds))
     and (not reads_as_self or verdict is :self_pollination | :undecided(_))
-    and (not reads_as_cross or verdict is :true_cross | :undecided(_))
-    and (not (reads_as_cross and has_enough_for_cross(trio, markers, thresholds))
+    and (not reads_as_cross(trio, markers) or verdict is :true_cross | :undecided(_))
+    and (not (reads_as_cross(trio, markers) and has_enough_for_cross(trio, markers, thresholds))
       or verdict == :true_cross)
 }
 
@@ -259,8 +272,9 @@ pub proof fn each_verdict_is_fair(
     prove evidence.against_self.count == 0 and evidence.cross_only.count == 0
   }
 
-  if every m in markers { not trio.has_pair(m) or trio.fits_cross(m) } {
+  if reads_as_cross(trio, markers) {
     a_cross_is_never_rejected(trio, markers, evidence, thresholds)
+    prove evidence.against_father.count == 0
     prove evidence.against_cross.count == 0 and evidence.self_only.count == 0
     if has_enough_for_cross(trio, markers, thresholds) {
       a_clear_cross_is_accepted(trio, markers, evidence, thresholds)

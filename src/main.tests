@@ -38,13 +38,13 @@ test "the report has a line for each sample" with scenarios {
 
       Trays: no positions were given, so none was tested
 
-      sample verdict read not mother not self not cross cross only self only notes
+      sample verdict read not mother not father not self not cross cross only self only notes
       M parent 12 true crosses among its seedlings: 1 of 4
       F parent 12 true crosses among its seedlings: 1 of 4
-      a true cross 12 0/12 5/12 0/12 5/5 0/5
-      b self-pollination 12 0/12 0/12 5/12 0/5 5/5
-      c undecided 9 0/9 2/9 0/9 2/2 0/2 too few markers read in it and its parents; to settle it, run m3
-      d undecided 12 0/12 6/12 1/12 5/5 0/5 too many mismatches to accept, too few to rule out; repeat m6
+      a true cross 12 0/12 0/12 5/12 0/12 5/5 0/5
+      b self-pollination 12 0/12 5/12 0/12 5/12 0/5 5/5
+      c undecided 9 0/9 0/9 2/9 0/9 2/2 0/2 too few markers read in it and its parents; to settle it, run m3
+      d undecided 12 0/12 0/12 6/12 1/12 5/5 0/5 too many mismatches to accept, too few to rule out; repeat m6
       """
   })
 }
@@ -53,8 +53,8 @@ test "the samples can be printed as CSV" with scenarios {
   with_tool(() => {
     lines = run_command("readings.csv samples.csv --csv").stdout.lines().map(line => Text(line))
     expect lines.size == 7 and lines[0].starts_with("sample,verdict,markers_read,not_mother,")
-    expect lines[1] == "M,parent,12,,,,,,,,,,,true crosses among its seedlings: 1 of 4"
-    expect lines[3] == "a,true cross,12,0,12,5,12,0,12,5,5,0,5,"
+    expect lines[1] == "M,parent,12,,,,,,,,,,,,,true crosses among its seedlings: 1 of 4"
+    expect lines[3] == "a,true cross,12,0,12,0,12,5,12,0,12,5,5,0,5,"
   })
 }
 

@@ -295,6 +295,7 @@ fn columns_of(finding: Finding) -> List<(Text, Tally)> {
   evidence = finding.evidence else return []
   [
     ("not_mother", evidence.against_mother),
+    ("not_father", evidence.against_father),
     ("not_self", evidence.against_self),
     ("not_cross", evidence.against_cross),
     ("cross_only", evidence.cross_only),

@@ -46,14 +46,15 @@ fn tray_summary(batch: Batch, report: Report) -> Text {
 }
 
 const headings: List<Text> = [
-  "sample", "verdict", "read", "not mother", "not self", "not cross", "cross only", "self only",
-  "notes",
+  "sample", "verdict", "read", "not mother", "not father", "not self", "not cross", "cross only",
+  "self only", "notes",
 ]
 
 fn sample_table(report: Report) -> Text {
   unicode.format_table([headings] + report.findings.map(sample_row), [
     :left,
     :left,
+    :right,
     :right,
     :right,
     :right,

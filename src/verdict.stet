@@ -40,7 +40,9 @@ pub fn judge(evidence: Evidence, thresholds: Thresholds) -> Verdict {
   if evidence.against_cross.out_of < thresholds.min_markers { return :undecided(:too_few_markers) }
   if is_neither { return :stray_pollen }
 
-  fits_cross = could_be_cross and is_excused(evidence.against_cross, thresholds)
+  fits_cross = could_be_cross
+    and is_excused(evidence.against_cross, thresholds)
+    and is_excused(evidence.against_father, thresholds)
   fits_self = could_be_self and is_excused(evidence.against_self, thresholds)
   if fits_cross and outweighs(evidence.cross_only, evidence.self_only, thresholds) {
     return :true_cross
@@ -79,7 +81,9 @@ pub fn Origins.explain(self, trio: Trio, marker: Marker) -> Bool? {
 // Between close relatives, the few markers that differ can vanish in the allowance for the whole
 // panel. So the distinguishing markers are also weighed by themselves.
 fn rules_out_cross(evidence: Evidence, thresholds: Thresholds) -> Bool {
-  is_decisive(evidence.against_cross, thresholds) or is_decisive(evidence.self_only, thresholds)
+  is_decisive(evidence.against_cross, thresholds)
+    or is_decisive(evidence.against_father, thresholds)
+    or is_decisive(evidence.self_only, thresholds)
 }
 
 fn rules_out_self(evidence: Evidence, thresholds: Thresholds) -> Bool {

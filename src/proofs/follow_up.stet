@@ -20,6 +20,7 @@ spec fn are_spares(spares: [Spare], trio: Trio, markers: [Marker]) -> Bool {
 // How correct readings at the chosen markers change the counts, apart from those in favor.
 spec fn has_grown(after: Evidence, before: Evidence, chosen: [Spare], target: Target) -> Bool {
   after.against_mother.out_of == before.against_mother.out_of + chosen.size
+    and after.against_father.out_of == before.against_father.out_of + chosen.size
     and after.against_self.out_of == before.against_self.out_of + chosen.size
     and after.against_cross.out_of == before.against_cross.out_of + chosen.size
     and after.cross_only.out_of
@@ -30,7 +31,8 @@ spec fn has_grown(after: Evidence, before: Evidence, chosen: [Spare], target: Ta
         + chosen.count(one => one.mother.has_a_letter_missing_from(one.father))
     and after.against_mother.count == before.against_mother.count
     and if target == :cross {
-      after.against_cross.count == before.against_cross.count
+      after.against_father.count == before.against_father.count
+        and after.against_cross.count == before.against_cross.count
         and after.self_only.count == before.self_only.count
     } else {
       after.against_self.count == before.against_self.count
@@ -133,6 +135,15 @@ proof fn readings_match_the_forecast(
     count_grows(markers, chosen, m => trio.has_pair(m), m => later.has_pair(m))
   }
 
+  prove after.against_father.out_of == before.against_father.out_of + chosen.size by {
+    count_grows(
+      markers,
+      chosen,
+      m => trio.has_pair_with_father(m),
+      m => later.has_pair_with_father(m),
+    )
+  }
+
   prove after.against_cross.out_of == before.against_cross.out_of + chosen.size by {
     count_grows(markers, chosen, m => trio.has_all(m), m => later.has_all(m))
   }
@@ -166,6 +177,10 @@ proof fn readings_match_the_forecast(
       m => trio.has_all(m) and differs(trio.mother, trio.father, m),
       m => later.has_all(m) and differs(later.mother, later.father, m),
     )
+  }
+
+  prove if target == :cross { after.against_father.count == before.against_father.count } by {
+    count_grows(markers, chosen, m => trio.excludes_father(m), m => later.excludes_father(m))
   }
 
   prove if target == :cross { after.against_cross.count == before.against_cross.count } by {
