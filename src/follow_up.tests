@@ -40,6 +40,15 @@ test "a marker that's missing in the father isn't a mismatch to repeat" {
   expect follow_up("CC*10 AG", "CC*10 AA", "CC*10 --") == FollowUp {}
 }
 
+test "a mismatch is worth repeating, though a parent that plays no part in it wasn't read" {
+  expect follow_up("AA*5 CC*7 CT", "AA*5 CC*8", "GG*5 CC*7 --")?.repeat_markers == ["m13"]
+  expect follow_up("AG*5 CC*7 TT", "AA*5 CC*7 --", "GG*5 CC*8")?.repeat_markers == ["m13"]
+}
+
+test "if one marker points each way, both are worth repeating" {
+  expect follow_up("AG AA CC*10", "AA*2 CC*10", "GG*2 CC*10")?.repeat_markers == ["m1", "m2"]
+}
+
 test "between stray pollen and a mix-up, the mismatch with the mother is worth repeating" {
   expect follow_up("AT*5 TT CC*6", "AA*5 CC*7", "GG*5 CC*7") == FollowUp { repeat_markers: ["m6"] }
 }
