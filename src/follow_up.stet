@@ -29,6 +29,7 @@ pub fn plan_follow_up(
 
   evidence = trio.evidence(markers)
   origins = likeliest_origins(evidence, thresholds)
+  prove origins == laws.held_origins(trio, markers, thresholds)
   targets = targets_for(evidence, origins)
   repeat_markers =
     markers.filter(marker => is_disputed(trio, marker, origins)).map(marker => names[marker])
@@ -64,6 +65,7 @@ pub fn plan_follow_up(
 
 // Only markers in use are named. Each extra one is unread in the seedling and was read in both
 // parents, and if they're said to settle it, they confirm each origin that fits it best so far.
+// Those to repeat are all of its mismatches with its mother or with such an origin.
 pub spec fn FollowUp.is_sound(
   self,
   trio: Trio,
@@ -71,13 +73,17 @@ pub spec fn FollowUp.is_sound(
   names: [Text],
   thresholds: Thresholds,
 ) -> Bool {
+  origins = laws.held_origins(trio, markers, thresholds)
   not_cross = markers.count(m => trio.has_all(m) and not trio.fits_cross(m))
   not_self = markers.count(m => trio.has_pair(m) and not trio.fits_self(m))
   (every name in @extra_markers {
     any m in markers { names.get(m) == name and could_be_added(trio, m) }
   })
     and (every name in @repeat_markers {
-      any m in markers { names.get(m) == name and has_mismatch(trio, m) }
+      any m in markers { names.get(m) == name and has_mismatch(trio, m, origins) }
+    })
+    and (every m in markers {
+      if has_mismatch(trio, m, origins) { names.get(m) is some(name) and @repeat_markers.has(name) }
     })
     and if @would_settle {
       (not_cross > not_self
@@ -87,10 +93,12 @@ pub spec fn FollowUp.is_sound(
     }
 }
 
-// The readings that are there contradict its mother, the cross or selfing.
-spec fn has_mismatch(trio: Trio, marker: Marker) -> Bool {
+// The readings that are there contradict its mother, or one of these origins.
+spec fn has_mismatch(trio: Trio, marker: Marker, origins: Origins) -> Bool {
   (trio.has_pair(marker) and not trio.fits_mother(marker))
-    or (trio.has_all(marker) and not (trio.fits_cross(marker) and trio.fits_self(marker)))
+    or (origins.selfing and trio.has_pair(marker) and not trio.fits_self(marker))
+    or (origins.cross and trio.has_all(marker) and not trio.fits_cross(marker))
+    or (origins.cross and trio.excludes_father(marker))
 }
 
 spec fn could_be_added(trio: Trio, marker: Marker) -> Bool {
