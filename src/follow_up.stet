@@ -164,10 +164,13 @@ pub spec fn are_distinct(names: [Text]) -> Bool {
 }
 
 fn is_disputed(trio: Trio, marker: Marker, origins: Origins) -> Bool {
-  :called(child) = trio.seedling[marker] else return false
-  :called(mother) = trio.mother[marker] else return false
-  not child.shares_a_letter_with(mother)
-    or (not origins.is_empty() and origins.explain(trio, marker) == false)
+  claim result == has_mismatch(trio, marker, origins)
+
+  var here = Evidence {}
+  here.add(trio.seedling[marker], trio.mother[marker], trio.father[marker])
+  here.against_mother.count > 0
+    or (origins.selfing and here.against_self.count > 0)
+    or (origins.cross and (here.against_cross.count > 0 or here.against_father.count > 0))
 }
 
 // An origin that the extra markers have to be able to confirm.
