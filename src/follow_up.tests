@@ -27,6 +27,15 @@ test "markers at which the parents share a letter only might settle it" {
     == FollowUp { extra_markers: ["m14", "m12", "m13"], would_settle: false }
 }
 
+test "markers named for a chance make up the number, for a seedling with too few" {
+  expect follow_up("_*10 CC*2", "AA*3 CC*9", "AG*3 CC*9")?.extra_markers.size == 10
+}
+
+test "no chance is offered if the spare markers are too few for any verdict" {
+  expect follow_up("CC*2 _*5", "CC*2 AA*5", "CC*2 GG*5") == FollowUp {}
+  expect follow_up("CC*10 _*2", "CC*10 AA*2", "CC*10 GG*2") == FollowUp {}
+}
+
 test "nothing is named if the parents are alike at every spare marker" {
   expect follow_up("CC*10 _*3", "CC*10 AG*3", "CC*10 GA*3") == FollowUp {}
 }
