@@ -1,8 +1,12 @@
-import ./check { check }
+import ./check { Finding, check }
 import ./helpers { batch_of }
 
+fn finding_for(seedling: Str, mother: Str, father: Str, thresholds: Thresholds) -> Finding {
+  check(batch_of([("s M F", seedling), ("M", mother), ("F", father)]), thresholds).findings[0]
+}
+
 fn follow_up(seedling: Str, mother: Str, father: Str) -> FollowUp? {
-  check(batch_of([("s M F", seedling), ("M", mother), ("F", father)])).findings[0].follow_up
+  finding_for(seedling, mother, father, Thresholds {}).follow_up
 }
 
 test "just enough markers are named, at which the parents share no letter" {
@@ -122,4 +126,25 @@ test "markers that are said to settle a seedling do, whichever letters it inheri
 
   after = check(batch_of([("s M F", cells.join(" ")), ("M", mother), ("F", father)]), thresholds)
   expect after.findings[0].verdict == if is_self { :self_pollination } else { :true_cross }
+}
+
+test "if reading every spare marker would settle a seedling, so would reading those that are named" (
+  loci: [Locus; 12],
+  is_self: Bool,
+) {
+  thresholds = Thresholds { min_markers: each(8, 12), min_distinguishing: each(1..=8) }
+  mother = loci.map(locus => locus.mother.letters).join(" ")
+  father = loci.map(locus => locus.father.letters).join(" ")
+  all: List<Text> = loci.map(locus => locus.seedling(is_self))
+  var cells: List<Text> =
+    loci.map(locus => if locus.is_read { locus.seedling(is_self) } else { "_" })
+
+  plan = finding_for(cells.join(" "), mother, father, thresholds).follow_up else return
+  for index, cell in all {
+    if plan.extra_markers.has("m{index + 1}") { cells[index] = cell }
+  }
+
+  in_full = finding_for(all.join(" "), mother, father, thresholds).verdict
+  if in_full is :undecided(_) { return }
+  expect finding_for(cells.join(" "), mother, father, thresholds).verdict == in_full
 }
