@@ -62,4 +62,6 @@
   selfing fits best so far, or either if they tie. It assumes that the new readings don't change the
   markers in use, cast suspicion on a tray, or lead the seedling's own seedlings to rule it out.
 - A seedling that its own seedlings rule out is a likely mix-up, and gets no extra markers.
-- Where no list is sure to, every unread marker at which the parents differ is named, "for a chance".
+- Where no list is sure to, every unread marker is named, "for a chance". Those at which the parents
+  are alike are left out if the only doubt is between the cross and selfing. None is named if together
+  they couldn't bring it to `--min-markers`, or any of its counts to `--min-distinguishing`.

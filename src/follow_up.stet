@@ -63,8 +63,18 @@ pub fn plan_follow_up(
     return FollowUp { extra_markers, would_settle: true, repeat_markers }
   }
 
-  hopeful = spares.filter(one => one.power() != :never_tells)
+  // A marker at which the parents are alike still makes up the number, or tests a mismatch.
+  has_to_tell = judge(evidence, thresholds) == :undecided(:too_few_distinguishing)
+  hopeful = spares.filter(one => not has_to_tell or one.power() != :never_tells)
+  if are_too_few(hopeful.size, evidence, thresholds) { return FollowUp { repeat_markers } }
+
   FollowUp { extra_markers: hopeful.map(one => names[one.marker]), repeat_markers }
+}
+
+// Whether this many more markers are plainly too few for a verdict, whatever they show.
+fn are_too_few(extra: Size, evidence: Evidence, thresholds: Thresholds) -> Bool {
+  evidence.against_mother.out_of + extra < thresholds.min_markers
+    or evidence.tallies().all(tally => tally.count + extra < thresholds.min_distinguishing)
 }
 
 // Only markers in use are named. Each extra one is unread in the seedling and was read in both
