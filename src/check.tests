@@ -36,6 +36,12 @@ test "a mother isn't suspected if a seedling vouches for her, or half don't rule
   expect verdicts(batch_of([mother, father, ("s*4 M F", "GT*5 CC*7"), others]))[0] == :parent
 }
 
+test "seedlings that weren't read don't clear a mother that the rest rule out" {
+  unread = ("t*4 M F", each("--*12", "_*12", "_*9 CC*3"))
+  expect verdicts(batch_of([mother, father, ("s*4 M F", "GT*5 CC*7"), unread]))[0]
+    == :mix_up(:not_mother_of_seedlings)
+}
+
 test "a seedling that its own seedlings rule out isn't among its parents' true crosses" {
   batch = batch_of([mother, father, ("a M F", "AG*5 CC*7"), ("b*4 a F", "TT*12")])
   findings = check(batch).findings
