@@ -177,6 +177,27 @@ test "a marker that's missing in every sample changes nothing" (seed: u64) {
   }
 }
 
+test "seedlings with no readings change no other sample's verdict" (seed: u64) {
+  for case in cases(seed) {
+    batch = case.batch
+    var padded = copy batch
+    for id, sample in batch.samples {
+      parents = sample.parents else continue
+      missing: Reading = if id % 2 == 0 { :failed } else { :not_run }
+      name = "sibling of {sample.name}"
+      padded.add_sample(name, List.filled(batch.marker_names.size, missing))
+      padded.add_pedigree(
+        name,
+        batch.samples[parents.mother].name,
+        batch.samples[parents.father].name,
+      )
+    }
+
+    (report, plain) = (check(padded, case.thresholds), check(batch, case.thresholds))
+    for id, finding in plain.findings { expect report.findings[id].verdict == finding.verdict }
+  }
+}
+
 test "reading the markers that are said to settle a seedling settles it in the next report" (
   seed: u64,
 ) {
