@@ -41,7 +41,8 @@
   another of the batch's crosses does, the seedling is a likely mix-up.
 - A mother is a likely mix-up if more than half of her seedlings rule her out, and she has no true cross
   or self. A father never is on such grounds, since that looks just like stray pollen. For this, each
-  seedling is judged on its own readings. The true crosses reported for a parent are the final ones.
+  seedling is judged on its own readings, and is left out if it has too few or a rotation touches it.
+  The true crosses reported for a parent are the final ones.
 
 **Markers**
 - Failures don't count against a marker in a sample that failed at most of its markers.

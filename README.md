@@ -84,8 +84,8 @@ and any thresholds. src/report_laws.stet and src/laws.stet have most of the exac
   doesn't, enough markers compared, and mismatches within the allowance, both with the cross and with
   each parent alone. The same goes for a self, the other way round, with its mother as the one parent.
   For both, each marker that points the other way cancels one.
-- A sample is suspected on its seedlings' word just when enough of them, and over half, rule it out as
-  their mother, and none vouches for it.
+- A sample is suspected on its seedlings' word just when enough of them rule it out as their mother,
+  they're over half of those that could be compared with it, and none vouches for it.
 
 Unless it's suspected in that way, or a suspected rotation moved it or a parent:
 - A seedling is called a true cross, a self, a stray or not its mother's just when its counts meet the

@@ -5,8 +5,8 @@ import ./evidence { Evidence, Marker, Tally }
 import ./follow_up { FollowUp, plan_follow_up }
 import ./laws
 import ./report_laws {
-  are_sound, counts_in, counts_offspring, is_disowned, is_mother, is_offspring_tally, is_sound,
-  judges_mothers, speaks_against, verdicts_follow_counts, vouches_for,
+  are_sound, could_speak_against, counts_in, counts_offspring, is_disowned, is_mother,
+  is_offspring_tally, is_sound, judges_mothers, speaks_against, verdicts_follow_counts, vouches_for,
 }
 import ./rotation { Moves, Rotations, find_rotations, moves_a_parent }
 import ./screening { Panel, is_selection }
@@ -150,7 +150,7 @@ fn review_parents(
   claim judges_mothers(findings, batch, moves, thresholds)
   claim counts_offspring(findings, batch)
 
-  families = families_of(findings, batch)
+  families = families_of(findings, batch, thresholds)
   spec counts = counts_in(findings)
   prove every id, family in families {
     family.disowns_mother(thresholds) == is_disowned(id, counts, batch, moves, thresholds)
@@ -170,7 +170,7 @@ fn review_parents(
   }
 
   // The review may have overturned a true cross, so the families are counted again for the report.
-  reviewed = families_of(findings, batch)
+  reviewed = families_of(findings, batch, thresholds)
   spec judged = findings
   for id in 0..findings.size {
     invariant findings.size == judged.size
@@ -185,8 +185,9 @@ fn review_parents(
   prove counts_in(findings) == counts
 }
 
-// How the seedlings that name a sample as a parent were judged.
-data Family { offspring: Tally = Tally {}, borne: Int = 0, disowned: Int = 0, selfed: Int = 0 }
+// How the seedlings that name a sample as a parent were judged. All but `offspring` count only
+// those that name it as their mother.
+data Family { offspring: Tally = Tally {}, compared: Int = 0, disowned: Int = 0, selfed: Int = 0 }
 
 // Only a mother can come under suspicion from her seedlings, since those that don't fit their
 // father look just like stray pollen.
@@ -199,21 +200,21 @@ fn Finding.review_as_parent(edit self, family: Family, thresholds: Thresholds) {
   }
 }
 
-fn families_of(findings: [Finding], batch: Batch) -> List<Family> {
+fn families_of(findings: [Finding], batch: Batch, thresholds: Thresholds) -> List<Family> {
   claim result.size == findings.size
-  claim every id, family in result { family.is_of(id, findings, batch) }
+  claim every id, family in result { family.is_of(id, findings, batch, thresholds) }
 
   var families = List.filled(findings.size, Family {})
   for id, finding in findings {
     invariant families.size == findings.size
-    invariant every i, one in families { one.is_of(i, findings[..id], batch) }
+    invariant every i, one in families { one.is_of(i, findings[..id], batch, thresholds) }
 
     parents = batch.samples[id].parents else continue
     families[parents.father].offspring.add(finding.verdict == :true_cross)
 
     edit family = families[parents.mother]
     family.offspring.add(finding.verdict == :true_cross)
-    family.borne += 1
+    if finding.was_compared_with_mother(thresholds) { family.compared += 1 }
     if finding.verdict == :mix_up(:not_from_mother) { family.disowned += 1 }
     if finding.verdict == :self_pollination { family.selfed += 1 }
   }
@@ -221,10 +222,25 @@ fn families_of(findings: [Finding], batch: Batch) -> List<Family> {
   families
 }
 
-spec fn Family.is_of(self, id: Int, findings: [Finding], batch: Batch) -> Bool {
+// A seedling that has too few readings, or perhaps the wrong ones, says nothing about its mother.
+fn Finding.was_compared_with_mother(self, thresholds: Thresholds) -> Bool {
+  @verdict is not :mix_up(:rotated_tray) | :undecided(:parent_on_rotated_tray)
+    and @evidence is some(evidence)
+    and evidence.against_mother.out_of >= thresholds.min_markers
+}
+
+spec fn Family.is_of(
+  self,
+  id: Int,
+  findings: [Finding],
+  batch: Batch,
+  thresholds: Thresholds,
+) -> Bool {
   all = range_list(0, findings.size)
   is_offspring_tally(@offspring, id, findings, batch)
-    and @borne == all.count(child => is_mother(batch, id, child))
+    and @compared == all.count(
+      child => is_mother(batch, id, child) and findings[child].was_compared_with_mother(thresholds)
+    )
     and @disowned == all.count(
       child => is_mother(batch, id, child) and findings[child].verdict == :mix_up(:not_from_mother)
     )
@@ -235,7 +251,7 @@ spec fn Family.is_of(self, id: Int, findings: [Finding], batch: Batch) -> Bool {
 
 fn Family.disowns_mother(self, thresholds: Thresholds) -> Bool {
   is_vouched_for = @offspring.count > 0 or @selfed > 0
-  not is_vouched_for and @disowned >= thresholds.min_samples and @disowned * 2 > @borne
+  not is_vouched_for and @disowned >= thresholds.min_samples and @disowned * 2 > @compared
 }
 
 proof fn a_family_speaks_by_its_counts(
@@ -247,7 +263,8 @@ proof fn a_family_speaks_by_its_counts(
   moves: Moves,
   thresholds: Thresholds,
 ) {
-  require family.is_of(id, findings, batch), are_sound(findings, batch, markers, moves, thresholds)
+  require family.is_of(id, findings, batch, thresholds),
+    are_sound(findings, batch, markers, moves, thresholds)
   require every finding in findings { finding.verdict != :mix_up(:not_mother_of_seedlings) }
 
   claim if family.disowns_mother(thresholds) returns disowns {
@@ -257,6 +274,8 @@ proof fn a_family_speaks_by_its_counts(
   verdicts_follow_counts(id, findings, batch, markers, moves, thresholds)
   counts = counts_in(findings)
   all = range_list(0, counts.size)
+  prove family.compared
+    == all.count(child => could_speak_against(id, child, counts[child], batch, moves, thresholds))
   prove family.disowned
     == all.count(child => speaks_against(id, child, counts[child], batch, moves, thresholds))
   vouching = all.count(child => vouches_for(id, child, counts[child], batch, moves, thresholds))

@@ -131,7 +131,8 @@ pub spec fn counts_in(findings: [Finding]) -> [Evidence?] {
   findings.map(finding => finding.evidence)
 }
 
-// Enough of her seedlings rule her out, and they're over half of them, and none vouches for her.
+// Enough of her seedlings rule her out, and they're over half of those that could have, and none
+// vouches for her.
 pub spec fn is_disowned(
   id: Int,
   counts: [Evidence?],
@@ -140,10 +141,25 @@ pub spec fn is_disowned(
   thresholds: Thresholds,
 ) -> Bool {
   all = range_list(0, counts.size)
-  borne = all.count(child => is_mother(batch, id, child))
+  compared =
+    all.count(child => could_speak_against(id, child, counts[child], batch, moves, thresholds))
   against = all.count(child => speaks_against(id, child, counts[child], batch, moves, thresholds))
   vouching = all.count(child => vouches_for(id, child, counts[child], batch, moves, thresholds))
-  against >= thresholds.min_samples and against * 2 > borne and vouching == 0
+  against >= thresholds.min_samples and against * 2 > compared and vouching == 0
+}
+
+pub spec fn could_speak_against(
+  id: Int,
+  child: Int,
+  counts: Evidence?,
+  batch: Batch,
+  moves: Moves,
+  thresholds: Thresholds,
+) -> Bool {
+  evidence = counts else return false
+  is_clear_of(moves, batch, child)
+    and is_mother(batch, id, child)
+    and evidence.against_mother.out_of >= thresholds.min_markers
 }
 
 pub spec fn speaks_against(
