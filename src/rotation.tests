@@ -139,6 +139,12 @@ test "a sample across from an empty well has no likely identity" {
     and report.findings[8].likely_identity is none
 }
 
+test "a turn breaks the seedlings that are confirmed by a well that it would have left empty" {
+  samples = parents + [("a*2 MA FA", cross_b), ("b*2 MB FB", cross_a), ("c*4 MA FA", cross_a)]
+  report = checked(samples, "2x6", [each("c1 c2 c3 c4 a1 a2 b1 b2", "_ _ _ MA a1 a2 b1 b2")])
+  expect report.suspects() == [] and report.verdict("c1") == :true_cross
+}
+
 test "a square tray may have had a quarter turn, which leaves its middle well alone" {
   samples = parents
     + [("a*2 MA FA", cross_b), ("b*2 MB FB", cross_a), ("c MA FA", cross_a), ("d*4 MB FB", cross_b)]
