@@ -105,7 +105,12 @@ pub fn cases(seed: u64, count: Size = 5) -> List<Case> {
 }
 
 // The same pedigrees and positions, with just these markers, and with the readings that are given.
-fn rebuilt(batch: Batch, markers: [Size], reading_of: fn(Size, Size) -> Reading) -> Batch {
+fn rebuilt(
+  batch: Batch,
+  markers: [Size],
+  reading_of: fn(Size, Size) -> Reading,
+  unplaced: [Size] = [],
+) -> Batch {
   var other = Batch.new(markers.map(marker => batch.marker_names[marker]), batch.tray_size)
   for id, sample in batch.samples {
     other.add_sample(sample.name, markers.map(marker => reading_of(id, marker)))
@@ -121,10 +126,22 @@ fn rebuilt(batch: Batch, markers: [Size], reading_of: fn(Size, Size) -> Reading)
   }
 
   for tray, layout in batch.trays {
-    for well, id in layout { other.add_position(batch.samples[id].name, tray, well) }
+    for well, id in layout {
+      if not unplaced.has(id) { other.add_position(batch.samples[id].name, tray, well) }
+    }
   }
 
   other
+}
+
+// The same batch, with every fifth sample taken off its tray.
+pub fn with_empty_wells(batch: Batch) -> Batch {
+  rebuilt(
+    batch,
+    List.filled_by(batch.marker_names.size, at => Size(at)),
+    (id, at) => batch.samples[id].readings[at],
+    unplaced: List.filled_by(batch.samples.size / 5, n => Size(n * 5 + 4)),
+  )
 }
 
 fn dropping_nothing(thresholds: Thresholds) -> Thresholds {

@@ -84,6 +84,29 @@ fn Nursery.genotype(edit self, grown: [Grown], turned_trays: [Int]) -> Batch {
   batch
 }
 
+// The first `filled` wells of one tray hold two families, whose parents are elsewhere. `source`
+// says which well's contents were read in each.
+fn Nursery.part_filled_tray(edit self, filled: Int, source: fn(Int) -> Int) -> Batch {
+  var batch = Batch.new(List.filled_by(@marker_count, at => "m{at}"))
+  parents = List.filled_by(4, _ => @founder())
+  for index, plant in parents { batch.add_sample("P{index}", @read(plant)) }
+
+  for place in 0..filled {
+    (stated, actual) = (place * 2 / wells_per_tray, source(place) * 2 / wells_per_tray)
+    readings = if source(place) < filled {
+      @read(@breed(parents[actual * 2], parents[actual * 2 + 1]))
+    } else {
+      List.filled(@marker_count, Reading.failed)
+    }
+
+    batch.add_sample("s{place}", readings)
+    batch.add_pedigree("s{place}", "P{stated * 2}", "P{stated * 2 + 1}")
+    batch.add_position("s{place}", "T", Well { row: place / 12, column: place % 12 })
+  }
+
+  batch
+}
+
 fn suspects(report: Report) -> List<Text> {
   report.rotations.tests.filter(tested => tested.is_suspected).map(tested => tested.tray)
 }
@@ -138,5 +161,21 @@ test "wrong fathers aren't taken for a turned tray, even on a small panel" {
     var grown = nursery.grow()
     for family in 0..family_count { grown[family * 2 + 1].plant = nursery.founder() }
     expect suspects(check(nursery.genotype(grown, []))) == []
+  }
+}
+
+test "a part-filled tray looks rotated if it was, and not if only its middle wells were reversed" {
+  var nursery = Nursery { rng: random.new(4), is_inbred: each(true, false) }
+  for filled in 52..=62 {
+    opposite = List.filled_by(filled, place => wells_per_tray - 1 - place)
+    expect suspects(check(nursery.part_filled_tray(filled, place => opposite[place]))) == ["T"]
+
+    reversed = nursery.part_filled_tray(filled, place => if opposite[place] < filled {
+      opposite[place]
+    } else {
+      place
+    })
+
+    expect suspects(check(reversed)) == []
   }
 }

@@ -3,7 +3,7 @@
 import ./batch { Batch, Parents, SampleId }
 import ./check { check }
 import ./evidence { Marker }
-import ./messy_batches { cases }
+import ./messy_batches { cases, with_empty_wells }
 import ./rotation { TrayTest }
 import ./thresholds { Thresholds }
 import ./tray { Turn, Well }
@@ -32,6 +32,14 @@ fn Model.label(self, id: SampleId, turns: Turns) -> SampleId? {
   }
 
   id
+}
+
+fn Model.is_left_empty(self, label: SampleId, turns: Turns) -> Bool {
+  for id in 0..@batch.samples.size {
+    if @label(id, turns) == label { return false }
+  }
+
+  true
 }
 
 const ruled_out = 0
@@ -66,7 +74,9 @@ fn Model.score(self, tray: Text, turn: Turn, assumed: Turns) -> TrayTest {
     if not is_moved and not has_moved_parent { continue }
 
     before = @rank(id, parents, assumed) else continue
-    after = @rank(id, parents, trial) else continue
+    is_impossible = before == confirmed
+      and [id, parents.mother, parents.father].any(label => @is_left_empty(label, alone))
+    after = (if is_impossible { ruled_out } else { @rank(id, parents, trial) }) else continue
     score.compared += 1
     if max(before, after) < confirmed and (not is_moved or (has_moved_parent and after > before)) {
       continue
@@ -115,14 +125,15 @@ fn Model.run(self) -> (List<TrayTest>, Turns) {
 }
 
 test "each tray's test, and each likely identity, is that of a plain version" (seed: u64) {
-  for case in cases(seed, 20) {
-    report = check(case.batch, case.thresholds)
-    model = Model { batch: case.batch, markers: report.panel.used, thresholds: case.thresholds }
+  for index, case in cases(seed, 30) {
+    batch = if index < 20 { case.batch } else { with_empty_wells(case.batch) }
+    report = check(batch, case.thresholds)
+    model = Model { batch, markers: report.panel.used, thresholds: case.thresholds }
     (tests, turns) = model.run()
     expect report.rotations.tests == tests
 
-    var identities = List<Text?>.filled(case.batch.samples.size, none)
-    for id, sample in case.batch.samples {
+    var identities = List<Text?>.filled(batch.samples.size, none)
+    for id, sample in batch.samples {
       if model.label(id, turns) is some(label) and label != id { identities[label] = sample.name }
     }
 
