@@ -53,6 +53,8 @@
 - A half turn is tested, and on a square tray quarter turns too. Shifts and flips aren't.
 - A turn mends a seedling if it moves it up the scale of ruled out, conflicting, too alike to tell, and
   confirmed. If the turn moves one of its parents too, only confirming it counts.
+- A well that the sample sheet doesn't fill is taken to be empty. A seedling that's confirmed as labeled
+  counts against a turn that would have left its well, or a parent's, empty.
 - A turn that only swaps siblings can't be seen, and nor can one that puts every sample in an empty
   well. If the parents' tray and the others were all turned, a small panel may not show it.
 - Every sample that a suspected turn moved is a likely mix-up, even if it fits. A seedling elsewhere

@@ -10,7 +10,7 @@ Markers: 13 of 14 used
   m12  dropped: failed in 5 of 14 samples
 
 Trays: 2 of size 8x12
-  T1  not tested: no seedling could be judged both ways
+  T1  no rotation found: with a half turn, 0 of 7 seedlings fit better and 7 worse
   T2  LOOKS ROTATED: with a half turn, 4 of 4 seedlings fit better and 0 worse
 
 sample  verdict           read  not mother  not father  not self  not cross  cross only  self only  notes

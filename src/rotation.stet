@@ -231,16 +231,25 @@ fn Search.try_turn(self, tray: Str, turn: Turn) -> TrayTest {
   var affected = Set.of(trial.keys())
   for id, _ in trial { affected.extend(@offspring[id]) }
 
+  emptied = Set.of(trial.keys()).difference(Set.of(trial.filter_map((_, label) => label)))
   var outcome = TrayTest { tray, turn }
   for id in affected {
     before = @fit(id, Map()) else continue
-    after = @fit(id, trial) else continue
+
+    // Readings that confirm a seedling can't have come from a well that the turn left empty.
+    is_refuted = before == :confirmed and relies_on(emptied, id, @batch.samples[id])
+    after = (if is_refuted { Fit.ruled_out } else { @fit(id, trial) }) else continue
     outcome.compared += 1
     if is_telling(before, after, trial, id, @batch.samples[id]) { outcome.add(before, after) }
   }
 
   outcome.is_suspected = outcome.explains_trouble(@thresholds)
   outcome
+}
+
+fn relies_on(labels: Set<SampleId>, id: SampleId, sample: Sample) -> Bool {
+  labels.has(id)
+    or (sample.parents is some(two) and (labels.has(two.mother) or labels.has(two.father)))
 }
 
 // Whether a seedling's two fits say anything about the turn.

@@ -50,7 +50,7 @@ test "a turned tray is reported, and its samples keep their labels and their own
   report = checked(samples, "2x4", ["a1 a2 a3 a4 b1 b2 c1 c2", "d"])
   expect report.rotations.tests == [
     TrayTest { tray: "T1", turn: :half, compared: 8, troubled: 8, better: 8, is_suspected: true },
-    TrayTest { tray: "T2", turn: :half },
+    TrayTest { tray: "T2", turn: :half, compared: 1, worse: 1 },
   ]
 
   first = report.findings[4]
@@ -229,9 +229,9 @@ test "a turn that only a dropped marker speaks for isn't suspected" {
 test "a plant on a turned tray isn't named as a source of pollen, or as another cross's parent" {
   samples = parents
     + [("a*2 MA FA", cross_b), ("b*2 MB FB", cross_a), ("X", "TT*5 CC*7"), ("t X FA", "GT*5 CC*7")]
-    + [("stray MA FA", "AT*5 CC*7"), ("swapped MA FA", "GT*5 CC*7")]
+    + [("Y", "--*12"), ("stray MA FA", "AT*5 CC*7"), ("swapped MA FA", "GT*5 CC*7")]
   is_on_tray = each(false, true)
-  report = checked(samples, "1x6", ["{if is_on_tray { "X" } else { "_" }} a1 a2 b1 b2 _"])
+  report = checked(samples, "1x6", ["{if is_on_tray { "X" } else { "_" }} a1 a2 b1 b2 Y"])
   expect report.suspects() == ["T1"]
   for finding in report.findings.last_items(2) {
     expect finding.also_fits.any(one => one.mother == "X" or one.father == "X") == not is_on_tray
