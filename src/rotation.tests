@@ -183,6 +183,12 @@ test "a wrong father isn't blamed on a turn that would put two seedlings in the 
   expect report.suspects() == [] and report.verdict("a1") == :stray_pollen
 }
 
+test "a wrong father isn't blamed on a turn that would put one seedling in a parent's place" {
+  samples = [("MA", mother_a), ("FA", "TT*5 CC*7"), ("a*7 MA FA", cross_a)]
+  report = checked(samples, "2x4", ["{each("MA", "FA")} a1 a2 a3 a4 a5 a6 a7"])
+  expect report.suspects() == [] and report.verdict("a1") == :stray_pollen
+}
+
 test "strays aren't mended by a turn that only puts their mother in doubt" {
   samples = [
     ("MA", mother_a),
