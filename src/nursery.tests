@@ -107,6 +107,36 @@ fn Nursery.part_filled_tray(edit self, filled: Int, source: fn(Int) -> Int) -> B
   batch
 }
 
+// One tray holds a family and these of its parents. The sample named as the father may be another
+// plant, and a tenth of the seedlings are selfs.
+fn Nursery.family_tray(edit self, on_tray: [Str], is_wrong_father: Bool, is_turned: Bool) -> Batch {
+  (mother, father) = (@founder(), @founder())
+  var plants = Map<Text, Plant>()
+  plants["M"] = mother
+  plants["F"] = if is_wrong_father { @founder() } else { father }
+
+  var labels = on_tray.map(name => Text(name))
+  for index in on_tray.size..wells_per_tray {
+    labels.push("s{index}")
+    plants["s{index}"] = @breed(mother, if @rng.chance(0.1) { mother } else { father })
+  }
+
+  @rng.shuffle(edit labels)
+  var batch = Batch.new(List.filled_by(@marker_count, at => "m{at}"))
+  for name, _ in plants {
+    place = labels.find(name)
+    source = if is_turned and place is some(at) { labels[wells_per_tray - 1 - at] } else { name }
+    batch.add_sample(name, @read(plants.get(source) else panic("every label has a plant")))
+    if place is some(at) {
+      batch.add_position(name, "T", Well { row: at / 12, column: at % 12 })
+    }
+
+    if name.starts_with("s") { batch.add_pedigree(name, "M", "F") }
+  }
+
+  batch
+}
+
 fn suspects(report: Report) -> List<Text> {
   report.rotations.tests.filter(tested => tested.is_suspected).map(tested => tested.tray)
 }
@@ -178,4 +208,25 @@ test "a part-filled tray looks rotated if it was, and not if only its middle wel
 
     expect suspects(check(reversed)) == []
   }
+}
+
+test "a family's wrong father isn't taken for a turned tray, wherever its parents are" {
+  var nursery = Nursery { rng: random.new(5), is_inbred: each(true, false) }
+  on_tray = each("M", "F", "M F").words().list()
+  for _ in 0..30 {
+    batch = nursery.family_tray(on_tray, is_wrong_father: true, is_turned: false)
+    expect suspects(check(batch)) == []
+  }
+}
+
+test "a turned tray of one family is usually given away by its mother" {
+  var nursery = Nursery { rng: random.new(6), is_inbred: each(true, false) }
+  on_tray = each("M", "M F").words().list()
+  var found = 0
+  for _ in 0..30 {
+    batch = nursery.family_tray(on_tray, is_wrong_father: false, is_turned: true)
+    if suspects(check(batch)) == ["T"] { found += 1 }
+  }
+
+  expect found >= 21
 }
