@@ -53,6 +53,10 @@
 - A half turn is tested, and on a square tray quarter turns too. Shifts and flips aren't.
 - A turn mends a seedling if it moves it up the scale of ruled out, conflicting, too alike to tell, and
   confirmed. If the turn moves one of its parents too, only confirming it counts.
+- A hybrid fits as a parent of its siblings, so a wrong father could look like a turn. Readings that
+  mismatch as labeled aren't mended by a turn that gives a parent one of its own seedlings' readings,
+  if they'd be a self of that mother, or if that father's readings go to a seedling whose mother they
+  don't fit.
 - A well that the sample sheet doesn't fill is taken to be empty. A seedling that's confirmed as labeled
   counts against a turn that would have left its well, or a parent's, empty.
 - A turn that only swaps siblings can't be seen, and nor can one that puts every sample in an empty

@@ -8,7 +8,7 @@ import ./report_laws {
   are_sound, could_speak_against, counts_in, counts_offspring, is_disowned, is_mother,
   is_offspring_tally, is_sound, judges_mothers, speaks_against, verdicts_follow_counts, vouches_for,
 }
-import ./rotation { Moves, Rotations, find_rotations, moves_a_parent }
+import ./rotation { Moves, Rotations, find_rotations, identities_of, moves_a_parent }
 import ./screening { Panel, is_selection }
 import ./thresholds { Thresholds }
 import ./verdict { Verdict, judge }
@@ -54,7 +54,7 @@ pub fn check(batch: Batch, thresholds: Thresholds = Thresholds {}) -> Report {
     findings.push(examine(batch, id, panel.used, rotations.moves, alternatives, thresholds))
   }
 
-  identities = rotations.identities()
+  identities = identities_of(rotations.moves)
   for id in 0..findings.size {
     findings[id].likely_identity = identities.get(id).map(other => batch.samples[other].name)
   }

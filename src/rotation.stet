@@ -145,10 +145,12 @@ pub spec fn is_turned_with(batch: Batch, id: SampleId, tray: Str) -> Bool {
     and any well, holder in layout { holder == id and not batch.tray_size.is_middle(well) }
 }
 
-// For each label that a suspected turn put another sample under, that sample.
-pub fn Rotations.identities(self) -> Map<SampleId, SampleId> {
-  var identities = Map<SampleId, SampleId>()
-  for id, label in @moves {
+// For each label that a turn put another sample under, that sample.
+pub type Identities = Map<SampleId, SampleId>
+
+pub fn identities_of(moves: Moves) -> Identities {
+  var identities = Identities()
+  for id, label in moves {
     if label is some(holder) { identities[holder] = id }
   }
 
@@ -231,14 +233,11 @@ fn Search.try_turn(self, tray: Str, turn: Turn) -> TrayTest {
   var affected = Set.of(trial.keys())
   for id, _ in trial { affected.extend(@offspring[id]) }
 
-  emptied = Set.of(trial.keys()).difference(Set.of(trial.filter_map((_, label) => label)))
+  identities = identities_of(trial)
   var outcome = TrayTest { tray, turn }
   for id in affected {
     before = @fit(id, Map()) else continue
-
-    // Readings that confirm a seedling can't have come from a well that the turn left empty.
-    is_refuted = before == :confirmed and relies_on(emptied, id, @batch.samples[id])
-    after = (if is_refuted { Fit.ruled_out } else { @fit(id, trial) }) else continue
+    after = @fit_with_turn(id, before, trial, identities) else continue
     outcome.compared += 1
     if is_telling(before, after, trial, id, @batch.samples[id]) { outcome.add(before, after) }
   }
@@ -247,9 +246,62 @@ fn Search.try_turn(self, tray: Str, turn: Turn) -> TrayTest {
   outcome
 }
 
-fn relies_on(labels: Set<SampleId>, id: SampleId, sample: Sample) -> Bool {
-  labels.has(id)
-    or (sample.parents is some(two) and (labels.has(two.mother) or labels.has(two.father)))
+fn Search.fit_with_turn(
+  self,
+  id: SampleId,
+  before: Fit,
+  trial: Moves,
+  identities: Identities,
+) -> Fit? {
+  parents = @batch.samples[id].parents else panic("only a seedling has a fit")
+
+  // Readings that confirm a seedling can't have come from a well that the turn left empty.
+  labels = [id, parents.mother, parents.father]
+  if before == :confirmed and labels.any(label => trial.has(label) and not identities.has(label)) {
+    return :ruled_out
+  }
+
+  after = try @fit(id, trial)
+  if not @has_sibling_for_parent(id, parents, trial, identities) { return after }
+
+  // Readings that mismatch under their own label aren't mended by such a parent.
+  as_labeled = if trial.get(id) is some(some(label)) {
+    @fit(label, Map()) else before
+  } else {
+    before
+  }
+
+  if as_labeled is :ruled_out | :conflicting and Int(as_labeled) < Int(after) {
+    as_labeled
+  } else {
+    after
+  }
+}
+
+// A hybrid fits as the father of its siblings, or as their selfed mother, which would let a turn
+// explain away a wrong father. The father's place is only believable if the readings that are
+// labeled as his then fit the seedling that they're given to.
+fn Search.has_sibling_for_parent(
+  self,
+  id: SampleId,
+  parents: Parents,
+  trial: Moves,
+  identities: Identities,
+) -> Bool {
+  if @takes_own_seedlings_label(parents.mother, trial)
+      and @verdict(id, trial) == :self_pollination {
+    return true
+  }
+
+  @takes_own_seedlings_label(parents.father, trial)
+    and identities.get(parents.father) is some(displaced)
+    and @verdict(displaced, trial) is some(:mix_up(_) | :undecided(:stray_or_mix_up))
+}
+
+fn Search.takes_own_seedlings_label(self, parent: SampleId, trial: Moves) -> Bool {
+  trial.get(parent) is some(some(label))
+    and @batch.samples[label].parents is some(two)
+    and (two.mother == parent or two.father == parent)
 }
 
 // Whether a seedling's two fits say anything about the turn.
@@ -305,6 +357,14 @@ type Fit = ruled_out | conflicting | unclear | confirmed
 fn Search.fit(self, id: SampleId, trial: Moves) -> Fit? {
   claim if trial.is_empty() and @is_untroubled() { result is none | some(:confirmed) }
 
+  fit_of(try @verdict(id, trial))
+}
+
+fn Search.verdict(self, id: SampleId, trial: Moves) -> Verdict? {
+  claim if trial.is_empty() and @is_untroubled() {
+    result is none | some(:true_cross | :self_pollination)
+  }
+
   parents = try @batch.samples[id].parents
   trio = @batch.trio(try @label(id, trial), Parents {
     mother: try @label(parents.mother, trial),
@@ -313,7 +373,7 @@ fn Search.fit(self, id: SampleId, trial: Moves) -> Fit? {
 
   evidence = trio.evidence(@markers)
   proof laws.each_verdict_is_due(evidence, @thresholds)
-  fit_of(judge(evidence, @thresholds))
+  judge(evidence, @thresholds)
 }
 
 fn Search.label(self, id: SampleId, trial: Moves) -> SampleId? {

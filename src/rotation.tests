@@ -189,6 +189,13 @@ test "a wrong father isn't blamed on a turn that would put one seedling in a par
   expect report.suspects() == [] and report.verdict("a1") == :stray_pollen
 }
 
+test "a few strays aren't mended by a turn that would make one of them the mother" {
+  (mother, father, cross) = ("AA*12", "GG*8 AA*4", "AG*8 AA*4")
+  samples = [("M", mother), ("F", father), ("a*4 M F", cross), ("x*5 M F", "AA*4 AG*8")]
+  report = checked(samples, "2x5", ["M a1 a2 a3 a4 x1 x2 x3 x4 x5"])
+  expect report.suspects() == [] and report.verdict("a1") == :true_cross
+}
+
 test "strays aren't mended by a turn that only puts their mother in doubt" {
   samples = [
     ("MA", mother_a),

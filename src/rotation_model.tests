@@ -7,7 +7,7 @@ import ./messy_batches { cases, with_empty_wells }
 import ./rotation { TrayTest }
 import ./thresholds { Thresholds }
 import ./tray { Turn, Well }
-import ./verdict { judge }
+import ./verdict { Verdict, judge }
 
 // Which way each turned tray is supposed to have been put in.
 type Turns = Map<Text, Turn>
@@ -47,19 +47,39 @@ const conflicting = 1
 const too_alike = 2
 const confirmed = 3
 
-fn Model.rank(self, id: SampleId, parents: Parents, turns: Turns) -> Int? {
+fn Model.verdict(self, id: SampleId, turns: Turns) -> Verdict? {
+  parents = try @batch.samples[id].parents
   labels = Parents {
     mother: try @label(parents.mother, turns),
     father: try @label(parents.father, turns),
   }
 
-  match judge(@batch.trio(try @label(id, turns), labels).evidence(@markers), @thresholds) {
+  judge(@batch.trio(try @label(id, turns), labels).evidence(@markers), @thresholds)
+}
+
+fn Model.rank(self, id: SampleId, turns: Turns) -> Int? {
+  match try @verdict(id, turns) {
     :true_cross | :self_pollination => confirmed
     :undecided(:too_few_distinguishing) => too_alike
     :undecided(:conflicting_markers) => conflicting
     :undecided(:too_few_markers) => none
     else => ruled_out
   }
+}
+
+fn Model.is_under_a_child(self, parent: SampleId, turns: Turns) -> Bool {
+  label = @label(parent, turns) else return false
+  @batch.samples[label].parents is some(two) and [two.mother, two.father].has(parent)
+}
+
+// Whether the seedling that would have been read under this label doesn't fit its mother.
+fn Model.is_misfit_under(self, label: SampleId, turns: Turns) -> Bool {
+  for id in 0..@batch.samples.size {
+    if @label(id, turns) != label { continue }
+    return @verdict(id, turns) is some(:mix_up(:not_from_mother) | :undecided(:stray_or_mix_up))
+  }
+
+  false
 }
 
 fn Model.score(self, tray: Text, turn: Turn, assumed: Turns) -> TrayTest {
@@ -73,10 +93,19 @@ fn Model.score(self, tray: Text, turn: Turn, assumed: Turns) -> TrayTest {
       [parents.mother, parents.father].any(parent => @label(parent, alone) != parent)
     if not is_moved and not has_moved_parent { continue }
 
-    before = @rank(id, parents, assumed) else continue
+    before = @rank(id, assumed) else continue
     is_impossible = before == confirmed
       and [id, parents.mother, parents.father].any(label => @is_left_empty(label, alone))
-    after = (if is_impossible { ruled_out } else { @rank(id, parents, trial) }) else continue
+    var after = (if is_impossible { ruled_out } else { @rank(id, trial) }) else continue
+    is_selfed_sibling =
+      @is_under_a_child(parents.mother, alone) and @verdict(id, trial) == :self_pollination
+    is_sired_by_sibling =
+      @is_under_a_child(parents.father, alone) and @is_misfit_under(parents.father, trial)
+    as_labeled = @rank(@label(id, alone) else id, assumed) else before
+    if (is_selfed_sibling or is_sired_by_sibling) and as_labeled <= conflicting {
+      after = min(after, as_labeled)
+    }
+
     score.compared += 1
     if max(before, after) < confirmed and (not is_moved or (has_moved_parent and after > before)) {
       continue
