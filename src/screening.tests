@@ -47,6 +47,18 @@ test "selfs, strays and mix-ups don't cost the markers that expose them" {
   expect dropped([mother, father, others, ("t*5 M F", cross)]) == []
 }
 
+test "a wrong father doesn't cost the markers that expose him, though he shows at few in each" {
+  strays = [
+    ("a*4 M F", "AG*5 CT CC*6"),
+    ("b*4 M F", "AG*5 CC CT CC*5"),
+    ("c*4 M F", "AG*5 CC*2 CT CC*4"),
+    ("d M F", "AG*5 CT*3 CC*4"),
+  ]
+  report = check(batch_of([mother, father] + strays[..]))
+  expect report.panel.dropped == [] and report.findings.last()?.verdict == :stray_pollen
+  expect report.findings[1].offspring == Tally { count: 0, out_of: 13 }
+}
+
 test "a dropped marker neither condemns a seedling nor supports it" {
   rescued = check(batch_of([mother, father, ("s*5 M F", "AG*5 CC*5 TT TT")])).findings[2]
   expect rescued.verdict == :true_cross and rescued.markers_read == 10
