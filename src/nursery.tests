@@ -230,3 +230,15 @@ test "a turned tray of one family is usually given away by its mother" {
 
   expect found >= 21
 }
+
+test "dropping markers lets few seedlings of a wrong father pass for true crosses" {
+  var nursery = Nursery { rng: random.new(7), is_inbred: false, marker_count: each(24, 32) }
+  var accepted = 0, total = 0
+  for _ in 0..100 {
+    report = check(nursery.family_tray([], is_wrong_father: true, is_turned: false))
+    accepted += report.findings.count(finding => finding.verdict == :true_cross)
+    total += wells_per_tray
+  }
+
+  expect accepted * 100 <= total * 5
+}
