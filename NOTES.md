@@ -48,6 +48,9 @@
 - Failures don't count against a marker in a sample that failed at most of its markers.
 - Mismatches are counted against whichever of the cross and selfing fits each seedling best. Seedlings
   that fit neither, or that a suspected rotation touches, are left out.
+- So are all of a father's seedlings, if they'd condemn enough markers to rule an origin out. Only
+  markers at which under a tenth of the mismatches are with the mother count toward that. It looks
+  like another plant's pollen, though a badly misread father looks the same.
 
 **Trays**
 - A half turn is tested, and on a square tray quarter turns too. Shifts and flips aren't.

@@ -102,7 +102,7 @@ Unless it's suspected in that way, or a suspected rotation moved it or a parent:
   that's reported as mismatching has a tally that's over the limit.
 - Given the seedlings to go by, a marker is dropped for mismatching just when their readings put it
   over the limit, and missing readings count for nothing there. Leaving out the seedlings that a
-  rotation touches is only tested.
+  rotation touches, and those of a father who seems to be the wrong plant, is only tested.
 
 **Trays**
 - Every tray gets one test, which is run with the markers that are in use at the end.

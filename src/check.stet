@@ -78,11 +78,17 @@ fn screen(batch: Batch, thresholds: Thresholds) -> (Panel, Rotations) {
   rotations = find_rotations(batch, panel.used, thresholds)
 
   marker_count = panel.used.size
-  trusted = List
+  in_place = List
     .filled_by(batch.samples.size, id => SampleId(id))
     .filter(
       id => not rotations.moves.has(id) and not moves_a_parent(rotations.moves, batch.samples[id])
     )
+
+  // The markers that expose a wrong father mustn't be dropped for it.
+  doubtful = panel.doubtful_fathers(batch, in_place, thresholds)
+  trusted = in_place.filter(
+    id => batch.samples[id].parents is some(parents) and not doubtful.has(parents.father)
+  )
   panel.drop_mismatching(batch, trusted, thresholds)
   if panel.used.size == marker_count { return (panel, rotations) }
 

@@ -4,7 +4,7 @@ import ./evidence { Marker, Tally, Trio }
 import ./genotype { Reading }
 import ./laws { held_origins }
 import ./thresholds { Percent, Thresholds, share_of }
-import ./verdict { likeliest_origins, Origins }
+import ./verdict { is_decisive, likeliest_origins, Origins }
 
 // `tally` has the failures out of the samples that it was run on, or the mismatches out of the
 // seedlings that it was compared in.
@@ -141,6 +141,47 @@ fn count_mismatches(
   }
 
   mismatches
+}
+
+// Returns the fathers whose seedlings are better explained by another plant's pollen than by faulty
+// markers. Such a plant may show at only a few markers in each seedling, but at many in the family.
+pub fn Panel.doubtful_fathers(
+  self,
+  batch: Batch,
+  seedlings: [SampleId],
+  thresholds: Thresholds,
+) -> Set<SampleId> {
+  proved require @accounts_for(batch)
+
+  var families = Map<SampleId, List<SampleId>>()
+  for id in seedlings {
+    parents = batch.samples[id].parents else continue
+    evidence = batch.trio(id, parents).evidence(@used)
+    if is_decisive(evidence.against_mother, thresholds) { continue }
+    families.get_or_insert(parents.father, []).push(id)
+  }
+
+  var doubtful = Set<SampleId>()
+  for father, family in families {
+    mismatches = count_mismatches(batch, family, @used, thresholds)
+
+    // A faulty marker would contradict the mothers too, in a tenth of its mismatches at the least.
+    in_pollen = @used.count(
+      marker => is_unreliable(:often_mismatches, mismatches[marker], thresholds)
+        and family.count(id => contradicts_mother(batch, id, marker)) * 10
+          < mismatches[marker].count
+    )
+    if is_decisive(Tally { count: in_pollen, out_of: @used.size }, thresholds) {
+      doubtful.add(father)
+    }
+  }
+
+  doubtful
+}
+
+fn contradicts_mother(batch: Batch, id: SampleId, marker: Marker) -> Bool {
+  parents = batch.samples[id].parents else panic("a family has only seedlings")
+  batch.trio(id, parents).evidence([marker]).against_mother.count > 0
 }
 
 fn Panel.drop(edit self, batch: Batch, flaw: Flaw, tallies: [Tally], thresholds: Thresholds) {

@@ -93,7 +93,7 @@ fn rules_out_self(evidence: Evidence, thresholds: Thresholds) -> Bool {
 // Whether reading errors could account for the whole tally.
 fn is_excused(tally: Tally, thresholds: Thresholds) -> Bool { surplus(tally, thresholds) <= 0 }
 
-fn is_decisive(tally: Tally, thresholds: Thresholds) -> Bool {
+pub fn is_decisive(tally: Tally, thresholds: Thresholds) -> Bool {
   surplus(tally, thresholds) >= thresholds.min_distinguishing
 }
 
