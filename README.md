@@ -4,8 +4,8 @@ Judges from genetic markers whether seedlings came from their stated parents. It
 from self-pollination, stray pollen and likely mix-ups, drops unreliable markers, and tests whether a
 tray was rotated. It's a Stet library with a small command.
 
-    stet build
-    tmp/main example/readings.csv example/samples.csv
+    stet build src/truecross/main.stet -o tmp/truecross
+    tmp/truecross example/readings.csv example/samples.csv
 
 That prints [example/report.txt](example/report.txt). Add `--csv` for a spreadsheet of the samples.
 The exit code is 0 whatever the verdicts, 2 for bad input, and 3 if the report couldn't be written.
@@ -50,19 +50,17 @@ and `self only` are the markers that tell the cross from selfing.
 [NOTES.md](NOTES.md) has the finer rules, and what the markers can't show.
 
 ## The library
-Everything in src/ but main.stet is the library, which touches no files. Build a `Batch` with
+[truecross.stet](truecross.stet) is the library's interface, and it touches no files. Add it to your
+project with `stet add DIR lab/truecross`, where DIR is this folder. Build a `Batch` with
 `add_sample`, `add_pedigree` and `add_position`, or load one from CSV text, and pass it to `check`.
-From a module in src/:
 
 ```stet
-import ./check { check }
-import ./sheets
-import ./thresholds { Thresholds }
+import lab/truecross { Thresholds }
 
-pub fn seedlings_to_keep(readings: Str, sample_sheet: Str) -> List<Text> {
-  var batch = sheets.load_readings(readings)
-  sheets.load_sample_sheet(edit batch, sample_sheet)
-  report = check(batch, Thresholds { min_distinguishing: 5 })
+fn seedlings_to_keep(readings: Str, sample_sheet: Str) -> List<Text> {
+  var batch = truecross.load_readings(readings)
+  truecross.load_sample_sheet(edit batch, sample_sheet)
+  report = truecross.check(batch, Thresholds { min_markers: 3 })
   report.findings.filter(finding => finding.verdict == :true_cross).map(finding => finding.sample)
 }
 ```

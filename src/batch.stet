@@ -65,7 +65,8 @@ pub BatchError is Shown {
   }
 }
 
-pub fn Batch.new(take marker_names: List<Text>, tray_size: TraySize = TraySize {}) -> Batch {
+pub fn Batch.new(take marker_names: List<Text>, tray_size: TraySize = TraySize {}) -> Batch
+    fails BatchError {
   var seen = Set<Text>()
   for name in marker_names {
     if name.is_blank() { fail BatchError.blank_name }
@@ -77,7 +78,7 @@ pub fn Batch.new(take marker_names: List<Text>, tray_size: TraySize = TraySize {
 }
 
 // The readings are in the same order as the batch's markers.
-pub fn Batch.add_sample(edit self, name: Str, take readings: List<Reading>) {
+pub fn Batch.add_sample(edit self, name: Str, take readings: List<Reading>) fails BatchError {
   claim if fails { identical(self, old self) }
   claim if succeeds { @samples == old @samples + [Sample { name, readings }] }
 
@@ -90,7 +91,7 @@ pub fn Batch.add_sample(edit self, name: Str, take readings: List<Reading>) {
 }
 
 // The mother is the plant that bore the seed, and the father is the intended source of the pollen.
-pub fn Batch.add_pedigree(edit self, seedling: Str, mother: Str, father: Str) {
+pub fn Batch.add_pedigree(edit self, seedling: Str, mother: Str, father: Str) fails BatchError {
   claim if fails { identical(self, old self) }
   claim @samples.size == old @samples.size
   claim every id, sample in @samples {
@@ -115,7 +116,7 @@ pub fn Batch.add_pedigree(edit self, seedling: Str, mother: Str, father: Str) {
 }
 
 // Records where a sample was meant to be. One without a position is taken to be correctly placed.
-pub fn Batch.add_position(edit self, sample: Str, tray: Str, well: Well) {
+pub fn Batch.add_position(edit self, sample: Str, tray: Str, well: Well) fails BatchError {
   claim if fails { identical(self, old self) }
   claim @samples == old @samples
   claim if succeeds {

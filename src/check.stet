@@ -1,4 +1,4 @@
-// The library's entry point, which gives every sample in a batch its verdict.
+// Gives every sample in a batch its verdict.
 import ./alternatives { Alternatives, Cross }
 import ./batch { Batch, SampleId }
 import ./evidence { Evidence, Marker, Tally }

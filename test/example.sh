@@ -1,7 +1,10 @@
 #!/bin/sh
 # Runs the built program on the README's example, and tries its exit codes.
 set -eu
-example=$(dirname "$0")/../example
+example=$(cd "$(dirname "$0")/../example" && pwd)
+scratch=$(mktemp -d)
+trap 'rm -rf "$scratch"' EXIT
+cd "$scratch"
 
 "$PROGRAM" "$example/readings.csv" "$example/samples.csv" > report.txt
 diff "$example/report.txt" report.txt

@@ -9,6 +9,7 @@ import os
 import random
 import subprocess
 import sys
+import tempfile
 
 TRAYS, MARKERS = map(int, sys.argv[1:]) if sys.argv[1:] else (100, 300)
 WELLS = [f"{row}{column}" for row in "ABCDEFGH" for column in range(1, 13)]
@@ -43,6 +44,10 @@ def grow():
         yield f"s{index}", f"P{mother}", f"P{father}", lines[egg], lines[pollen], verdict
 
 
+scratch = tempfile.TemporaryDirectory()
+program = os.path.abspath(os.environ["PROGRAM"])
+os.chdir(scratch.name)
+
 samples = list(grow())
 with open("readings.csv", "w") as readings, open("samples.csv", "w") as sheet:
     print("sample", *(f"m{at}" for at in range(MARKERS)), sep=",", file=readings)
@@ -54,7 +59,7 @@ with open("readings.csv", "w") as readings, open("samples.csv", "w") as sheet:
         print(name, ",".join(cells), sep=",", file=readings)
         print(name, mother, father, f"T{tray}", WELLS[place], sep=",", file=sheet)
 
-command = [os.environ["PROGRAM"], "readings.csv", "samples.csv", "--csv"]
+command = [program, "readings.csv", "samples.csv", "--csv"]
 output = subprocess.run(command, check=True, stdout=subprocess.PIPE, text=True).stdout
 rows = list(csv.DictReader(io.StringIO(output)))
 assert len(rows) == len(samples), len(rows)

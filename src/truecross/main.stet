@@ -4,13 +4,7 @@
 import cli
 import io
 import system
-import ./batch { Batch }
-import ./check { check }
-import ./csv_report
-import ./sheets
-import ./text_report
-import ./thresholds { Minimum, Percent, Thresholds }
-import ./tray { TraySize }
+import truecross { Batch, Minimum, Percent, Thresholds, TraySize }
 
 const defaults = Thresholds {}
 
@@ -56,11 +50,11 @@ fn read_sheet(file: cli.File) -> Text {
 
 fn load(options: Options) -> Batch {
   (readings, samples) = (read_sheet(options.readings), read_sheet(options.samples))
-  var batch = sheets.load_readings(readings, options.tray_size) catch e {
+  var batch = truecross.load_readings(readings, options.tray_size) catch e {
     fail BadInput { message: "{options.readings.text()}: {e}" }
   }
 
-  sheets.load_sample_sheet(edit batch, samples) catch e {
+  truecross.load_sample_sheet(edit batch, samples) catch e {
     fail BadInput { message: "{options.samples.text()}: {e}" }
   }
 
@@ -73,8 +67,13 @@ fn main() -> u8 {
     return io.report(2, "truecross: {system.unquoted_line(e.message)}")
   }
 
-  report = check(batch, options.thresholds())
-  output = if options.csv { csv_report.render(report) } else { text_report.render(batch, report) }
+  report = truecross.check(batch, options.thresholds())
+  output = if options.csv {
+    truecross.render_csv(report)
+  } else {
+    truecross.render_text(batch, report)
+  }
+
   io.write_stdout(output) catch e {
     return io.report(3, "truecross: the report is incomplete: {e}")
   }
