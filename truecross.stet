@@ -44,7 +44,6 @@ pub type Suspicion = verdict.Suspicion
 pub type Doubt = verdict.Doubt
 pub type Evidence = evidence.Evidence
 pub type Tally = evidence.Tally
-pub type Trio = evidence.Trio
 pub type FollowUp = follow_up.FollowUp
 pub type Cross = alternatives.Cross
 pub type Panel = screening.Panel

@@ -135,7 +135,7 @@ pub fn Batch.add_position(edit self, sample: Str, tray: Str, well: Well) fails B
   @placed.add(id)
 }
 
-pub fn Batch.trio(self, seedling: SampleId, parents: Parents) -> Trio {
+internal fn Batch.trio(self, seedling: SampleId, parents: Parents) -> Trio {
   Trio {
     seedling: @samples[seedling].readings,
     mother: @samples[parents.mother].readings,
@@ -144,17 +144,17 @@ pub fn Batch.trio(self, seedling: SampleId, parents: Parents) -> Trio {
 }
 
 // The readings of a seedling and its stated parents, for the claims.
-pub spec fn Batch.stated_trio(self, id: Int) -> Trio? {
+internal spec fn Batch.stated_trio(self, id: Int) -> Trio? {
   @trio_of(id, try (try @samples.get(id)).parents)
 }
 
-pub spec fn Batch.trio_of(self, id: Int, parents: Parents) -> Trio? {
+internal spec fn Batch.trio_of(self, id: Int, parents: Parents) -> Trio? {
   sample = try @samples.get(id)
   (mother, father) = (try @samples.get(parents.mother), try @samples.get(parents.father))
   Trio { seedling: sample.readings, mother: mother.readings, father: father.readings }
 }
 
-pub spec fn Batch.has_parents(self, sample: Sample, mother: Str, father: Str) -> Bool {
+internal spec fn Batch.has_parents(self, sample: Sample, mother: Str, father: Str) -> Bool {
   sample.parents is some(parents)
     and @samples.get(parents.mother)?.name == mother
     and @samples.get(parents.father)?.name == father

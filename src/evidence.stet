@@ -47,7 +47,7 @@ pub fn Trio.evidence(self, markers: [Marker]) -> Evidence {
 }
 
 // Adds the readings at one marker.
-pub fn Evidence.add(edit self, seedling: Reading, mother: Reading, father: Reading) {
+internal fn Evidence.add(edit self, seedling: Reading, mother: Reading, father: Reading) {
   // A missing reading is neither a match nor a mismatch.
   claim if seedling is not :called(_) { self == old self }
   claim if mother is not :called(_) {
@@ -81,7 +81,7 @@ pub fn Evidence.add(edit self, seedling: Reading, mother: Reading, father: Readi
   }
 }
 
-pub fn Tally.add(edit self, is_shown: Bool) {
+internal fn Tally.add(edit self, is_shown: Bool) {
   @out_of += 1
   if is_shown { @count += 1 }
 }

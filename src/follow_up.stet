@@ -80,7 +80,7 @@ fn are_too_few(extra: Size, evidence: Evidence, thresholds: Thresholds) -> Bool 
 // Only markers in use are named. Each extra one is unread in the seedling and was read in both
 // parents, and if they're said to settle it, they confirm each origin that fits it best so far.
 // Those to repeat are all of its mismatches with its mother or with such an origin.
-pub spec fn FollowUp.is_sound(
+internal spec fn FollowUp.is_sound(
   self,
   trio: Trio,
   markers: [Marker],

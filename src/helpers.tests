@@ -19,6 +19,8 @@ pub fn row(text: Str) -> List<Reading> {
 
 pub fn evidence_of(seedling: Str, mother: Str, father: Str) -> Evidence {
   (child, seed_parent, pollen_parent) = (row(seedling), row(mother), row(father))
+  if child.size != seed_parent.size or child.size != pollen_parent.size { panic("uneven rows") }
+
   Trio { seedling: child, mother: seed_parent, father: pollen_parent }.evidence(
     List.filled_by(child.size, marker => marker)
   )

@@ -27,13 +27,13 @@ pub spec fn Panel.accounts_for(self, batch: Batch) -> Bool {
     }
 }
 
-pub fn Panel.new(batch: Batch) -> Panel {
+internal fn Panel.new(batch: Batch) -> Panel {
   claim result.accounts_for(batch) and result.dropped.is_empty()
 
   Panel { used: List.filled_by(batch.marker_names.size, marker => Marker(marker)) }
 }
 
-pub fn Panel.drop_failing(edit self, batch: Batch, thresholds: Thresholds) {
+internal fn Panel.drop_failing(edit self, batch: Batch, thresholds: Thresholds) {
   proved require @accounts_for(batch)
   claim @accounts_for(batch)
   claim every marker in old @used {
@@ -74,7 +74,7 @@ fn is_poor_sample(readings: [Reading]) -> Bool {
 }
 
 // Drops the markers that keep contradicting what the rest of the panel says of these seedlings.
-pub fn Panel.drop_mismatching(
+internal fn Panel.drop_mismatching(
   edit self,
   batch: Batch,
   seedlings: [SampleId],
@@ -145,7 +145,7 @@ fn count_mismatches(
 
 // Returns the fathers whose seedlings are better explained by another plant's pollen than by faulty
 // markers. Such a plant may show at only a few markers in each seedling, but at many in the family.
-pub fn Panel.doubtful_fathers(
+internal fn Panel.doubtful_fathers(
   self,
   batch: Batch,
   seedlings: [SampleId],
