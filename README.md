@@ -114,7 +114,7 @@ Unless it's suspected in that way, or a suspected rotation moved it or a parent:
   its parents. That all such crosses are named is only tested.
 - Only markers in use are named. Extra ones are unread in the seedling and read in both parents. Those
   to repeat are all of its mismatches with its mother or with an origin that fits best so far.
-- Extra markers are enough to bring the seedling up to the number that has to be compared.
+- With any extra markers that are named, a seedling has enough to be compared with its mother.
 - If extra markers are said to settle a seedling, and it came from the origin that fits best so far,
   or either in a tie, then any correct readings of them give it counts that confirm that origin. The
   proof stops at those counts, since new readings could also change which markers, trays or mothers

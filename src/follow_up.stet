@@ -27,10 +27,6 @@ pub fn plan_follow_up(
   proved require is_selection(markers, names.size) and are_distinct(names)
   claim result.is_sound(trio, markers, names, thresholds)
 
-  // Nobody is sent to run markers that would still leave too few for any verdict.
-  claim result.extra_markers.is_empty()
-    or markers.count(m => trio.has_pair(m)) + result.extra_markers.size >= thresholds.min_markers
-
   evidence = trio.evidence(markers)
   origins = likeliest_origins(evidence, thresholds)
   prove origins == laws.held_origins(trio, markers, thresholds)
@@ -93,6 +89,9 @@ internal spec fn FollowUp.is_sound(
   (every name in @extra_markers {
     any m in markers { names.get(m) == name and could_be_added(trio, m) }
   })
+    // Nobody is sent to run markers that would still leave too few for any verdict.
+    and (@extra_markers.is_empty()
+      or markers.count(m => trio.has_pair(m)) + @extra_markers.size >= thresholds.min_markers)
     and (every name in @repeat_markers {
       any m in markers { names.get(m) == name and has_mismatch(trio, m, origins) }
     })
