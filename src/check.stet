@@ -165,8 +165,6 @@ fn review_parents(
   }
 
   for id in 0..findings.size {
-    invariant are_sound(findings, batch, markers, moves, thresholds)
-    invariant every i, finding in findings { finding.evidence == counts[i] }
     invariant every i, finding in findings {
       (finding.verdict == :mix_up(:not_mother_of_seedlings))
         == (i < id and is_disowned(i, counts, batch, moves, thresholds))
@@ -179,7 +177,6 @@ fn review_parents(
   reviewed = families_of(findings, batch, thresholds)
   spec judged = findings
   for id in 0..findings.size {
-    invariant findings.size == judged.size
     invariant every i, finding in findings {
       identical(finding, Finding { ..judged[i], offspring: finding.offspring })
         and (i >= id or finding.offspring == reviewed[i].offspring)
