@@ -5,15 +5,20 @@
   markers, the default allows no mismatch at all, so one misreading leaves a seedling undecided.
 - Should a marker be dropped for one family alone? It's dropped for the whole batch or not at all, so
   a misread parent of a small family can leave that family undecided.
-- If a large share of the batch had pollen from a close relative of the father, the one or two markers
-  that differ look faulty and are dropped, and those seedlings pass as true crosses. The readings can't
-  tell the two apart. Is it enough that the report lists the markers?
+- If over a tenth of the batch had pollen that differs from the father at only a few markers, those
+  look faulty and are dropped, and the seedlings pass as true crosses. With 30% from a sibling of the
+  father, on 24 markers, about 20% of them pass, against 8% with `--max-marker-mismatches 100`. Is it
+  enough that the report lists the markers, or should such seedlings stay undecided?
+- Should a marker be dropped for mismatching where one parent wasn't read? Only seedlings read with
+  both parents count toward that, so it stays in use, and leaves those that it mismatches undecided.
+- If most of a panel's markers fail in every sample, should they be dropped? Every sample then looks
+  like bad DNA, so none is dropped for failing. Markers that are later dropped count toward that too.
 - Should a self ever be called on odds alone? If the father has all of the mother's letters, as in a
   backcross, no marker can rule out the cross, and a self stays undecided.
 
 ## Rules that must always hold
 1. A seedling is called a true cross only if enough markers show a letter that selfing couldn't
-   have given it, and its readings fit its stated parents.
+   have given it, and its readings fit its stated parents, together and each alone.
 2. A missing reading never counts as a match or as a mismatch.
 3. The order of a marker's two letters never matters.
 4. Every sample gets one verdict, under its own label, with counts from its own readings. A suspected
@@ -29,7 +34,8 @@
 - Names are trimmed, and their case matters. A name may have only one row of readings, so replicates
   need names of their own, and aren't merged.
 - A seedling's two parents have to differ, and all three need a row of readings, which may be empty.
-- A sample sheet's other columns are ignored, and so is a row with no parents and no position.
+- A sample sheet's other columns are ignored, and so is a row with no parents and no position. No two
+  of its columns may have the same name, in either case.
 
 **Verdicts**
 - Each marker that points to selfing cancels one that points to the cross, and the other way round.

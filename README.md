@@ -135,4 +135,5 @@ they aren't proved.
 The tests include simulated nurseries of known origin, with misreadings and faulty markers. On 96
 markers, at least 98% of their verdicts are right, and nothing passes falsely for a cross. Small
 panels leave more seedlings undecided, and let some strays through. A batch of 9,600 samples and 300
-markers takes about half a second.
+markers takes about half a second. Each stray is tried against every plant that has no pedigree, so
+thousands of both can take half a minute.
